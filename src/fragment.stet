@@ -1,0 +1,19 @@
+// What the survey knows about one entry of a configuration folder.
+
+// Names, keys and values are bytes, since that's what the loader compares. They needn't be UTF-8.
+pub type Name = List<u8>
+
+// What an entry turns out to be, once its links are followed.
+pub type Kind =
+  | file
+  | null_link  // It leads to /dev/null.
+  | broken_link
+  | folder
+  | special  // It's a pipe, a socket or a device.
+  | unreadable(why: Text)
+
+pub data Fragment {
+  layer: Size,  // The position of its folder. A higher layer has priority.
+  name: Name,
+  kind: Kind = :file,
+}

@@ -1,0 +1,146 @@
+// The loader's decisions: which fragments it loads, and in what order. Fragments are referred to by
+// their positions in the list that's passed in.
+import ./fragment { Fragment, Name }
+
+// The names that the loader accepts.
+pub data Rules { endings: List<Name>, loads_dotfiles: Bool = false }
+
+pub fn Rules.accepts_ending(self, name: [u8]) -> Bool {
+  @endings.any(ending => name.ends_with(ending))
+}
+
+pub fn Rules.accepts_start(self, name: [u8]) -> Bool {
+  @loads_dotfiles or not name.starts_with(".")
+}
+
+// What the loader does with a fragment. Where several reasons apply, it's the first of these.
+pub type Verdict =
+  | wrong_ending
+  | dotfile
+  | disabled(by: Size)  // A namesake in a higher folder leads to /dev/null.
+  | hidden(by: Size)    // A namesake in a higher folder is anything else.
+  | not_loadable        // It has a good name, and its Kind says what's wrong.
+  | loaded
+
+spec fn has_good_ending(rules: Rules, name: [u8]) -> Bool {
+  any ending in rules.endings { name.ends_with(ending) }
+}
+
+spec fn is_skipped_dotfile(rules: Rules, name: [u8]) -> Bool {
+  not rules.loads_dotfiles and name.size > 0 and name[0] == '.'
+}
+
+pub spec fn has_good_name(rules: Rules, name: [u8]) -> Bool {
+  has_good_ending(rules, name) and not is_skipped_dotfile(rules, name)
+}
+
+spec fn is_top_namesake(fragments: [Fragment], it: Fragment) -> Bool {
+  every other in fragments {
+    if other.name == it.name { other.layer <= it.layer }
+  }
+}
+
+spec fn hides(fragments: [Fragment], by: Int, it: Fragment) -> Bool {
+  0 <= by < fragments.size
+    and fragments[by].name == it.name
+    and fragments[by].layer > it.layer
+    and is_top_namesake(fragments, fragments[by])
+}
+
+pub spec fn loads(rules: Rules, fragments: [Fragment], it: Fragment) -> Bool {
+  has_good_name(rules, it.name) and is_top_namesake(fragments, it) and it.kind is :file
+}
+
+pub spec fn is_true_of(
+  rules: Rules,
+  fragments: [Fragment],
+  it: Fragment,
+  verdict: Verdict,
+) -> Bool {
+  match verdict {
+    :wrong_ending => not has_good_ending(rules, it.name)
+    :dotfile => is_skipped_dotfile(rules, it.name)
+    :disabled(by) => hides(fragments, by, it) and fragments[by].kind is :null_link
+    :hidden(by) => hides(fragments, by, it) and fragments[by].kind is not :null_link
+    :not_loadable => it.kind is not :file
+    :loaded => loads(rules, fragments, it)
+  }
+}
+
+// Finds, for each name, the fragment of that name in the highest folder.
+fn top_namesakes(fragments: [Fragment]) -> Map<Name, Size> {
+  claim every it in fragments { result.has(it.name) }
+  claim every name, top in result {
+    top < fragments.size
+      and fragments[top].name == name
+      and is_top_namesake(fragments, fragments[top])
+  }
+
+  var tops = Map<Name, Size>()
+  for at, it in fragments {
+    invariant every done in fragments[..at] { tops.has(done.name) }
+    invariant every name, top in tops {
+      top < at and fragments[top].name == name and is_top_namesake(fragments[..at], fragments[top])
+    }
+
+    if tops.get(it.name) is some(top) and fragments[top].layer >= it.layer { continue }
+    tops[it.name] = at
+  }
+
+  tops
+}
+
+fn verdict_on(rules: Rules, fragments: [Fragment], it: Fragment, top: Size) -> Verdict {
+  require top < fragments.size
+
+  if not rules.accepts_ending(it.name) { return :wrong_ending }
+  if not rules.accepts_start(it.name) { return :dotfile }
+  if fragments[top].layer > it.layer {
+    return if fragments[top].kind is :null_link { :disabled(top) } else { :hidden(top) }
+  }
+
+  if it.kind is :file { :loaded } else { :not_loadable }
+}
+
+pub fn judge(rules: Rules, fragments: [Fragment]) -> List<Verdict> {
+  // Every fragment gets one verdict, and it's true.
+  claim result.size == fragments.size
+  claim every at, it in fragments { is_true_of(rules, fragments, it, result[at]) }
+
+  // No fragment that loads is called skipped.
+  claim every at, it in fragments { (result[at] is :loaded) == loads(rules, fragments, it) }
+
+  tops = top_namesakes(fragments)
+  fragments.map(it => verdict_on(rules, fragments, it, tops[it.name]))
+}
+
+pub spec fn is_in_byte_order(fragments: [Fragment], order: [Size]) -> Bool {
+  (every at in order { at < fragments.size }) and every i in 0..order.size {
+    every j in i + 1..order.size { fragments[order[i]].name <= fragments[order[j]].name }
+  }
+}
+
+// Returns the loaded fragments, first to last.
+pub fn load_order(fragments: [Fragment], verdicts: [Verdict]) -> List<Size> {
+  require verdicts.size == fragments.size
+  claim is_in_byte_order(fragments, result)
+
+  // Each loaded fragment is there once, and no other is.
+  claim every at, verdict in verdicts { result.has(at) == (verdict is :loaded) }
+  claim result.all_distinct(each => each)
+
+  var order = List<Size>()
+  for at, verdict in verdicts {
+    invariant every done in order { done < at and verdicts[done] is :loaded }
+    invariant every done in 0..at {
+      if verdicts[done] is :loaded { order.has(done) }
+    }
+
+    invariant order.all_distinct(each => each)
+
+    if verdict is :loaded { order.push(at) }
+  }
+
+  order.sort_by(at => fragments[at].name[..])
+  order
+}
