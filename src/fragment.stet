@@ -1,6 +1,7 @@
 // What the survey knows about one entry of a configuration folder.
+import ./document { Document }
 
-// Names, keys and values are bytes, since that's what the loader compares. They needn't be UTF-8.
+// Names are bytes, since that's what the loader compares. They needn't be UTF-8.
 pub type Name = List<u8>
 
 // What an entry turns out to be, once its links are followed.
@@ -16,4 +17,5 @@ pub data Fragment {
   layer: Size,  // The position of its folder. A higher layer has priority.
   name: Name,
   kind: Kind = :file,
+  document: Frozen<Document> = Frozen.of(Document {}),  // It's empty unless this is a file.
 }

@@ -1,0 +1,46 @@
+// Reads the text of a fragment: `key = value` lines, `[section]` headings and comments.
+
+// A key under a heading is spelled `section.key`.
+pub type Key = List<u8>
+pub type Value = List<u8>
+
+pub data Assignment { value: Value, line: Size }
+
+pub data Document {
+  settings: Map<Key, Assignment> = Map(),  // If a key is repeated, this has its last line.
+  bad_lines: List<Size> = [],              // These lines make no sense, and are skipped.
+  is_cut_at_nul: Bool = false,
+}
+
+const byte_order_mark: [u8] = [0xef, 0xbb, 0xbf]
+
+type Line = nothing | heading([u8]) | setting(key: [u8], value: [u8]) | bad
+
+fn parse_line(raw: [u8]) -> Line {
+  line = raw.trim()
+  if line.is_empty() or line[0] is '#' | ';' { return :nothing }
+  if line.strip_prefix("[") is some(rest) {
+    section = rest.strip_suffix("]") else return :bad
+    return :heading(section.trim())
+  }
+
+  (key, some(value)) = line.cut('=') else return :bad
+  if key.is_empty() { :bad } else { :setting(key.trim(), value.trim()) }
+}
+
+// The text ends at its first NUL byte, so a caller needn't read past that.
+pub fn parse(contents: [u8]) -> Document {
+  (text, after_nul) = contents.cut(0)
+  var document = Document { is_cut_at_nul: after_nul is not none }, prefix = List<u8>(), line = 0
+  for raw in (text.strip_prefix(byte_order_mark) else text).split('\n') {
+    line += 1
+    match parse_line(raw) {
+      :nothing => {}
+      :heading(section) => prefix = if section.is_empty() { [] } else { concat([section, "."]) }
+      :setting(key, value) => document.settings[concat([prefix, key])] = Assignment { value, line }
+      :bad => document.bad_lines.push(line)
+    }
+  }
+
+  document
+}

@@ -1,0 +1,37 @@
+fn summary(contents: [u8]) -> Text {
+  parse(contents).settings
+    .map((key, it) => "{it.line}:{key.utf8_lossy()}=<{it.value.utf8_lossy()}>")
+    .join(" ")
+}
+
+expect summary("") == ""
+expect summary("a=1\n  b  =  two words \n") == "1:a=<1> 2:b=<two words>"
+expect summary("# a=1\n ; b=2\n\nc=") == "4:c=<>"
+expect summary("url = x?y=z # kept") == "1:url=<x?y=z # kept>"
+expect summary("a=1\na=2") == "2:a=<2>"
+
+expect summary("[gnss]\nmask=5\n[ imu ]\nmask=6\n[]\nmask=7")
+  == "2:gnss.mask=<5> 4:imu.mask=<6> 6:mask=<7>"
+
+test "a file from Notepad reads like any other" {
+  expect parse("\u{feff}[gnss]\r\nmask = 5\r\n") == parse("[gnss]\nmask = 5\n")
+}
+
+test "lines that make no sense are listed, and the rest still count" {
+  text = "mask 5\n= 5\n[gnss\nrate = 1"
+  expect parse(text).bad_lines == [1, 2, 3]
+  expect summary(text) == "4:rate=<1>"
+}
+
+test "the text ends at a NUL byte" {
+  expect summary("a=1\n\0b=2\n") == "1:a=<1>"
+  expect parse("a=1\n\0b=2\n").is_cut_at_nul
+  expect not parse("a=1\n").is_cut_at_nul
+}
+
+test "any bytes can be read, and every line number is in the text" (contents: List<u8>) {
+  document = parse(contents)
+  last_line = contents.count(byte => byte == '\n') + 1
+  expect document.settings.all((key, it) => not key.is_empty() and 1 <= it.line <= last_line)
+  expect document.bad_lines.all(line => 1 <= line <= last_line)
+}
