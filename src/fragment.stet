@@ -1,5 +1,5 @@
 // What the survey knows about one entry of a configuration folder.
-import ./document { Document }
+import ./document { Document, Key }
 
 // Names are bytes, since that's what the loader compares. They needn't be UTF-8.
 pub type Name = List<u8>
@@ -19,3 +19,5 @@ pub data Fragment {
   kind: Kind = :file,
   document: Frozen<Document> = Frozen.of(Document {}),  // It's empty unless this is a file.
 }
+
+pub fn Fragment.sets(self, key: Key) -> Bool { @document.settings.has(key) }

@@ -1,10 +1,5 @@
 import ./fragment { Kind }
-
-fn conf() -> Rules { Rules { endings: [copy ".conf".bytes] } }
-
-fn entry(layer: Size, name: [u8], take kind: Kind = :file) -> Fragment {
-  Fragment { layer, name: copy name, kind }
-}
+import ./helpers { conf, entry }
 
 test "a name has to end exactly as the rules say" {
   name = each("a.conf.txt", "a.CONF", "a.conf ", "a.conf~", "aconf", "a")

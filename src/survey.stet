@@ -1,0 +1,83 @@
+// Everything that the loader would make of some fragments: a verdict on each, their order and the
+// final settings.
+import ./document { Key, Value }
+import ./fragment { Fragment }
+import ./loader { Rules, Verdict }
+
+// A final setting, and the position of the fragment that it comes from.
+pub data Final { value: Value, source: Size }
+
+pub type Survey {
+  pub readonly rules: Rules,
+  pub readonly fragments: List<Fragment>,
+  pub readonly verdicts: List<Verdict>,
+  pub readonly order: List<Size>,
+  pub readonly finals: Map<Key, Final>,
+}
+  // Every fragment has one verdict, and it's true.
+  claim @verdicts.size == @fragments.size
+  claim every at, it in @fragments { loader.is_true_of(@rules, @fragments, it, @verdicts[at]) }
+  // The order has each fragment that loads, once, by the bytes of its name.
+  claim loader.is_in_byte_order(@fragments, @order) and @order.all_distinct(each => each)
+  claim every at, it in @fragments { @order.has(at) == loader.loads(@rules, @fragments, it) }
+  // No setting of a loaded fragment is left out.
+  claim every at in @order {
+    every key, _ in @fragments[at].document.settings { @finals.has(key) }
+  }
+  // A final setting comes from a loaded fragment, and no later one sets it.
+  claim every key, final in @finals { is_last_word(@fragments, @order, key, final) }
+
+spec fn is_last_word(fragments: [Fragment], order: [Size], key: Key, final: Final) -> Bool {
+  order.has(final.source)
+    and final.source < fragments.size
+    and fragments[final.source].document.settings.get(key) is some(assignment)
+    and assignment.value == final.value
+    and every at in order {
+      if at < fragments.size and fragments[at].document.settings.has(key) {
+        fragments[at].name <= fragments[final.source].name
+      }
+    }
+}
+
+fn final_settings(fragments: [Fragment], order: [Size]) -> Map<Key, Final> {
+  proved require loader.is_in_byte_order(fragments, order)
+  claim every at in order {
+    every key, _ in fragments[at].document.settings { result.has(key) }
+  }
+
+  claim every key, final in result { is_last_word(fragments, order, key, final) }
+
+  // Going from the last fragment to the first, a value is only copied if it's final.
+  var finals = Map<Key, Final>()
+  for source in reverse order {
+    for key, assignment in fragments[source].document.settings {
+      if not finals.has(key) { finals[key] = Final { value: assignment.value, source } }
+    }
+  }
+
+  finals
+}
+
+pub fn Survey.new(take rules: Rules, take fragments: List<Fragment>) -> Survey {
+  claim identical(result.rules, old rules) and identical(result.fragments, old fragments)
+
+  verdicts = loader.judge(rules, fragments)
+  order = loader.load_order(fragments, verdicts)
+  finals = final_settings(fragments, order)
+  Survey { rules, fragments, verdicts, order, finals }
+}
+
+pub fn Survey.value_of(self, key: Key) -> Value? { @finals.get(key)?.value }
+
+// Returns the keys that a fragment sets to something other than their final values.
+pub fn Survey.unmet_keys(self, at: Size) -> List<Key> {
+  @fragments[at].document.settings.filter_map((key, assignment) => {
+    if @value_of(key) == assignment.value { none } else { some(key) }
+  })
+}
+
+// Returns the loaded fragments whose values win over this one's, in the order that they load.
+pub fn Survey.rivals(self, at: Size) -> List<Size> {
+  sources = Set.of(@unmet_keys(at).filter_map(key => @finals.get(key)?.source))
+  sources.keys().sorted_by(source => @fragments[source].name[..])
+}
