@@ -1,4 +1,4 @@
-// What the survey knows about one entry of a configuration folder.
+// What the survey knows about the configuration folders and their entries.
 import ./document { Document, Key }
 
 // Names are bytes, since that's what the loader compares. They needn't be UTF-8.
@@ -21,3 +21,8 @@ pub data Fragment {
 }
 
 pub fn Fragment.sets(self, key: Key) -> Bool { @document.settings.has(key) }
+
+// Only a folder that's present has fragments.
+pub type Presence = present | missing | same_as(layer: Size)
+
+pub data Folder { path: List<u8>, presence: Presence = :present }

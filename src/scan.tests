@@ -1,0 +1,61 @@
+import system { FakeDisk }
+
+with Fs, Disk, FileInfo, FileControl = FakeDisk.new()
+
+fn kind_named(name: Str) -> Kind {
+  found = read_folders(["vessel"]).fragments.first_where(it => it.name == name.bytes)
+  found?.kind else panic("the entry is missing from the scan")
+}
+
+test "every entry is found, in its layer" {
+  Fs.files["factory/a.conf"] = "x=1".bytes
+  Fs.files["vessel/.hidden"] = []
+  Fs.files["vessel/old/b.conf"] = []
+  found = read_folders(["factory", "vessel"]).fragments
+  expect found.map(it => "{it.layer} {it.name.utf8_lossy()} {it.kind}")
+    == ["0 a.conf file", "1 .hidden file", "1 old folder"]
+  expect found[0].document.value == document.parse("x=1")
+}
+
+test "links are followed out of the folder" {
+  Fs.files["shared/a"] = "x=1".bytes
+  io.make_folders("vessel")
+  file_details.make_symlink("../shared/a", "vessel/file")
+  file_details.make_symlink("/dev/null", "vessel/null")
+  file_details.make_symlink("null", "vessel/indirect")
+  file_details.make_symlink("nowhere", "vessel/dangling")
+  file_details.make_symlink("loop", "vessel/loop")
+  expect kind_named("file") == :file
+  expect kind_named("null") == :null_link
+  expect kind_named("indirect") == :null_link
+  expect kind_named("dangling") == :broken_link
+  expect kind_named("loop") == :broken_link
+}
+
+test "a pipe isn't opened" {
+  io.make_folders("vessel")
+  file_details.make_pipe("vessel/a.conf", 0o600)
+  expect kind_named("a.conf") == :special
+}
+
+test "a file that can't be read isn't taken to be empty" {
+  Fs.files["vessel/a.conf"] = "x=1".bytes
+  file_details.chmod("vessel/a.conf", 0)
+  expect kind_named("a.conf") == :unreadable("access is denied")
+}
+
+test "a missing folder is empty, and one that can't be listed is a failure" {
+  Fs.files["vessel/a.conf"] = []
+  expect read_folders(["temporary"]).folders[0].presence == :missing
+  expect read_folders(["vessel/a.conf"]) fails io.Error { reason: :not_folder, .. }
+  file_details.chmod("vessel", 0)
+  expect read_folders(["vessel"]) fails io.Error { reason: :denied, .. }
+}
+
+test "a folder that's given twice is read once" {
+  Fs.files["vessel/a.conf"] = []
+  file_details.make_symlink("vessel", "alias")
+  scan = read_folders(["vessel", "vessel/", "alias"])
+  expect scan.folders.map(it => it.presence) == [:same_as(2), :same_as(2), :present]
+  expect scan.fragments.map(it => it.layer) == [2]
+}
