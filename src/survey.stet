@@ -81,3 +81,12 @@ pub fn Survey.rivals(self, at: Size) -> List<Size> {
   sources = Set.of(@unmet_keys(at).filter_map(key => @finals.get(key)?.source))
   sources.keys().sorted_by(source => @fragments[source].name[..])
 }
+
+// Returns false if the loader would open a fragment that the survey couldn't read.
+pub fn Survey.is_complete(self) -> Bool {
+  for at, it in @fragments {
+    if it.kind is :unreadable(_) and @verdicts[at] is :not_loadable { return false }
+  }
+
+  true
+}

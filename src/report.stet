@@ -1,0 +1,140 @@
+// Words a survey for a person to read.
+import unicode
+import ./document { Key }
+import ./fragment { Folder, Kind }
+import ./show
+import ./survey { Survey }
+
+pub data Report { folders: List<Folder>, survey: Survey }
+
+pub fn Report.text(self) -> Text {
+  settings_title = if @survey.is_complete() {
+    "Final settings"
+  } else {
+    "Final settings (UNCERTAIN, since a fragment couldn't be read)"
+  }
+
+  [
+    section("Folders, lowest priority first", @folder_lines()),
+    section("Loaded, in order", @loaded_lines()),
+    section("Skipped", @skipped_lines()),
+    section(settings_title, @setting_lines()),
+  ].join("\n")
+}
+
+fn section(title: Str, lines: [Text]) -> Text {
+  if lines.is_empty() { return "{title}\n  (none)\n" }
+  "{title}\n{lines.map(line => "  {line}\n").join("")}"
+}
+
+fn columns(rows: [List<Text>], alignments: [unicode.Align] = []) -> List<Text> {
+  unicode.format_table(rows, alignments).lines().map(line => "{line}")
+}
+
+fn Report.path_in(self, layer: Size, name: [u8]) -> Text {
+  folder = @folders[layer].path
+  show.name(
+    if folder.ends_with("/") { concat([folder, name]) } else { concat([folder, "/", name]) }
+  )
+}
+
+fn Report.path(self, at: Size) -> Text {
+  it = @survey.fragments[at]
+  @path_in(it.layer, it.name)
+}
+
+fn Report.paths(self, positions: [Size]) -> Text { positions.map(at => @path(at)).join(", ") }
+
+fn Report.folder_lines(self) -> List<Text> {
+  @folders.map(folder => {
+    note = match folder.presence {
+      :present => ""
+      :missing => " (missing, so it counts as empty)"
+      :same_as(layer) => " (the same folder as {show.name(@folders[layer].path)}, below)"
+    }
+
+    show.name(folder.path) + note
+  })
+}
+
+fn Report.loaded_lines(self) -> List<Text> {
+  var rows = List<List<Text>>()
+  for index, at in @survey.order { rows.push(["{index + 1}", @path(at), @outcome(at)]) }
+  columns(rows, [:right])
+}
+
+// Says what becomes of the settings in a loaded fragment.
+fn Report.outcome(self, at: Size) -> Text {
+  count = @survey.fragments[at].document.settings.size
+  unmet = @survey.unmet_keys(at).size
+  if count == 0 { return "sets nothing" }
+  if unmet == 0 { return "in effect" }
+  "{if unmet < count { "partly " } else { "" }}overridden by {@paths(@survey.rivals(at))}"
+}
+
+fn Report.skipped_lines(self) -> List<Text> {
+  var rows = List<List<Text>>()
+  for at in @by_name() {
+    if @skip_reason(at) is some(reason) { rows.push([@path(at), reason]) }
+  }
+
+  columns(rows)
+}
+
+// Lists every fragment, with namesakes side by side.
+fn Report.by_name(self) -> List<Size> {
+  var positions = List<Size>()
+  for at, _ in @survey.fragments { positions.push(at) }
+  positions.sort_by(at => @survey.fragments[at].name[..])
+  positions
+}
+
+// Returns none if the fragment loads.
+fn Report.skip_reason(self, at: Size) -> Text? {
+  kind = @survey.fragments[at].kind
+  match @survey.verdicts[at] {
+    :loaded => none
+    :wrong_ending if kind is :folder => describe(kind)
+    :wrong_ending => "doesn't end in {@survey.rules.endings.map(it => show.name(it)).join(" or ")}"
+    :dotfile => "starts with a dot"
+    :disabled(by) => "disabled by {@path(by)}, a link to /dev/null"
+    :hidden(by) => match @survey.fragments[by].kind {
+      :file => "hidden by its namesake {@path(by)}"
+      else => "hidden by its namesake {@path(by)}, {describe(@survey.fragments[by].kind)}"
+    }
+    :not_loadable => describe(kind)
+  }
+}
+
+fn describe(kind: Kind) -> Text {
+  match kind {
+    :file => "a file"
+    :null_link => "a link to /dev/null"
+    :broken_link => "a broken link"
+    :folder => "a folder, which the loader doesn't enter"
+    :special => "a pipe, a socket or a device"
+    :unreadable(why) => "unreadable ({why})"
+  }
+}
+
+// Shows a fragment's value for a key, and where that's written.
+fn Report.assignment(self, at: Size, key: Key) -> Text {
+  it = @survey.fragments[at].document.settings[key]
+  "{show.value(it.value)}  ({@path(at)}:{it.line})"
+}
+
+fn Report.setting_lines(self) -> List<Text> {
+  var overridden = Map<Key, List<Size>>()
+  for at in reverse @survey.order {
+    for key in @survey.unmet_keys(at) { overridden.get_or_insert(key, []).push(at) }
+  }
+
+  var lines = List<Text>()
+  for key in @survey.finals.keys().sorted() {
+    lines.push("{show.name(key)} = {@assignment(@survey.finals[key].source, key)}")
+    losers = overridden.get(key) else continue
+    for at in losers { lines.push("    overrides {@assignment(at, key)}") }
+  }
+
+  lines
+}
