@@ -4,6 +4,10 @@ import ./document { Document, Key }
 // Names are bytes, since that's what the loader compares. They needn't be UTF-8.
 pub type Name = List<u8>
 
+pub fn leading_digits(name: [u8]) -> [u8] {
+  name[..name.find_where(byte => not byte.is_digit()) else name.size]
+}
+
 // What an entry turns out to be, once its links are followed.
 pub type Kind =
   | file

@@ -21,6 +21,7 @@ Options is cli.Cli { folders as "FOLDER", endings as "-e --ending TEXT" }
 type Folders = List<cli.File> where it.size > 0
 type Ending = Text where not it.contains("/"), "can't contain a slash"
 
+const exit_needs_attention: u8 = 1
 const exit_trouble: u8 = 2
 
 fn Options.rules(self) -> Rules {
@@ -39,7 +40,7 @@ fn main() -> u8 {
     return io.report(exit_trouble, "fragments: none of these folders exists")
   }
 
-  it = Report { folders: found.folders, survey: Survey(options.rules(), found.fragments) }
+  it = Report(found.folders, Survey(options.rules(), found.fragments))
   io.write_stdout(it.text()) catch e {
     return io.report(exit_trouble, "fragments: the report is incomplete: {e}")
   }
@@ -48,5 +49,5 @@ fn main() -> u8 {
     return io.report(exit_trouble, "fragments: a fragment couldn't be read")
   }
 
-  0
+  if it.needs_attention() { exit_needs_attention } else { 0 }
 }

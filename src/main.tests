@@ -52,6 +52,23 @@ test "the report gives the order, the reasons and the final settings" with scena
   })
 }
 
+test "warnings are printed, and make the exit code 1" with scenarios {
+  files = [
+    ("factory/100-a.conf", "x = 1\nx 2\ny 3\n"),
+    ("vessel/50-b.conf", "y = 1\n\0\0"),
+    ("vessel/50-b.old.conf", "y = 0\n"),
+  ]
+  with_files(files, () => {
+    expect section("Warnings") == [
+      "factory/100-a.conf loads before vessel/50-b.conf, since names are compared byte by byte",
+      "factory/100-a.conf:2 isn't a setting, a heading or a comment, so it's ignored, like 1 other",
+      "vessel/50-b.conf is only read up to a NUL byte. It may be damaged, or in UTF-16",
+      "vessel/50-b.old.conf looks like a backup copy, but it loads, and has the last word on y",
+    ]
+    expect run_command("factory vessel").exit_code == 1
+  })
+}
+
 test "the options give the loader's rules" with scenarios {
   with_files([("etc/.a.cfg", ""), ("etc/b.ini", ""), ("etc/c.conf", "")], () => {
     arguments = "--ending .cfg -e .ini --dotfiles etc"

@@ -1,11 +1,20 @@
 // Words a survey for a person to read.
 import unicode
+import ./backup
 import ./document { Key }
 import ./fragment { Folder, Kind }
 import ./show
 import ./survey { Survey }
+import ./warnings { Warning }
 
-pub data Report { folders: List<Folder>, survey: Survey }
+pub type Report { folders: List<Folder>, pub readonly survey: Survey, warnings: List<Warning> }
+
+pub fn Report.new(take folders: List<Folder>, take survey: Survey) -> Report {
+  backups = backup.find_all(survey)
+  Report { folders, warnings: warnings.find_all(survey, backups), survey }
+}
+
+pub fn Report.needs_attention(self) -> Bool { not @warnings.is_empty() }
 
 pub fn Report.text(self) -> Text {
   settings_title = if @survey.is_complete() {
@@ -19,6 +28,7 @@ pub fn Report.text(self) -> Text {
     section("Loaded, in order", @loaded_lines()),
     section("Skipped", @skipped_lines()),
     section(settings_title, @setting_lines()),
+    section("Warnings", @warnings.map(it => @warning_line(it))),
   ].join("\n")
 }
 
@@ -137,4 +147,28 @@ fn Report.setting_lines(self) -> List<Text> {
   }
 
   lines
+}
+
+fn Report.warning_line(self, warning: Warning) -> Text {
+  match warning {
+    :loaded_backup(at) => {
+      keys = @survey.fragments[at].document.settings.keys()
+      decided = keys.filter(key => @survey.finals[key].source == at).map(key => show.name(key))
+      effect = if decided.is_empty() { "no setting" } else { decided.join(", ") }
+      "{@path(at)} looks like a backup copy, but it loads, and has the last word on {effect}"
+    }
+    :misleading_numbers(earlier, later) =>
+      "{@path(earlier)} loads before {@path(later)}, since names are compared byte by byte"
+    :bad_lines(at) => {
+      lines = @survey.fragments[at].document.bad_lines
+      others = if lines.size > 1 {
+        ", like {(lines.size - 1).with_noun("other", "others")}"
+      } else {
+        ""
+      }
+
+      "{@path(at)}:{lines[0]} isn't a setting, a heading or a comment, so it's ignored{others}"
+    }
+    :cut_at_nul(at) => "{@path(at)} is only read up to a NUL byte. It may be damaged, or in UTF-16"
+  }
 }

@@ -1,0 +1,47 @@
+import ./helpers { entry, survey_of }
+
+fn is_backup(name: Str) -> Bool {
+  find_all(survey_of([entry(1, name), entry(0, "50-gnss.conf")])).has(0)
+}
+
+test "these look like backups" {
+  expect is_backup(
+    each(
+      "50-imu.bak.conf",
+      "50-imu.conf.bak",
+      "50-imu.conf.OLD.conf",
+      "50-imu_backup2.conf",
+      "50-imu.orig-2027-01-09.conf",
+      "50-imu - Copy.conf",
+      "50-imu (2).conf",
+      "50-imu.conf~",
+      "#50-imu.conf#",
+      "50-imu.conf.dpkg-dist",
+      "Copy of imu.conf",
+      "old-50-imu.conf",
+    )
+  )
+}
+
+test "a date, or a marker in front of any other name, counts only beside the original" {
+  expect is_backup(each("50-gnss-20270109.conf", "50-gnss.conf.2027-01-09_1200"))
+  expect not is_backup("50-imu-20270109.conf")
+  expect find_all(survey_of([entry(0, "old-imu.conf"), entry(0, "imu.conf")])).keys() == [0]
+  expect not is_backup("old-imu.conf")
+}
+
+test "these don't look like backups" {
+  expect not is_backup(
+    each(
+      "50-gnss.conf",
+      "50-gnss-2.conf",
+      "50-threshold.conf",
+      "50-skjøld.conf",
+      "40-backup-gyro.conf",
+      "50-fix.conf.txt",
+      "50-imu (port).conf",
+      ".conf",
+      "50",
+    )
+  )
+}

@@ -1,0 +1,34 @@
+// Finds what's surprising about the fragments that load.
+import ./fragment
+import ./survey { Survey }
+
+pub type Warning =
+  | loaded_backup(at: Size)
+  | misleading_numbers(earlier: Size, later: Size)  // The earlier one has the greater number.
+  | bad_lines(at: Size)
+  | cut_at_nul(at: Size)
+
+// Compares two runs of digits as numbers, however long they are.
+fn is_greater(a: [u8], b: [u8]) -> Bool {
+  (left, right) = (a[a.skip(0, "0")..], b[b.skip(0, "0")..])
+  (left.size, left) > (right.size, right)
+}
+
+pub fn find_all(survey: Survey, backups: Set<Size>) -> List<Warning> {
+  var found = List<Warning>()
+  for index, at in survey.order {
+    it = survey.fragments[at]
+    if backups.has(at) { found.push(:loaded_backup(at)) }
+    if survey.order.get(index + 1) is some(next) {
+      next_number = fragment.leading_digits(survey.fragments[next].name)
+      if not next_number.is_empty() and is_greater(fragment.leading_digits(it.name), next_number) {
+        found.push(:misleading_numbers(at, next))
+      }
+    }
+
+    if not it.document.bad_lines.is_empty() { found.push(:bad_lines(at)) }
+    if it.document.is_cut_at_nul { found.push(:cut_at_nul(at)) }
+  }
+
+  found
+}
