@@ -17,11 +17,15 @@ pub type Kind =
   | special  // It's a pipe, a socket or a device.
   | unreadable(why: Text)
 
+// A name in one of the surveyed folders, which needn't exist.
+pub data Place { layer: Size, name: Name }
+
 pub data Fragment {
   layer: Size,  // The position of its folder. A higher layer has priority.
   name: Name,
   kind: Kind = :file,
   document: Frozen<Document> = Frozen.of(Document {}),  // It's empty unless this is a file.
+  leads_to: List<Place> = [],  // If it's a link, it depends on what has these names.
 }
 
 pub fn Fragment.sets(self, key: Key) -> Bool { @document.settings.has(key) }

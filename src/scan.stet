@@ -4,7 +4,9 @@ import io
 import system
 import unix
 import ./document { Document }
-import ./fragment { Folder, Fragment, Kind, Presence }
+import ./fragment { Folder, Fragment, Kind, Place, Presence }
+
+const max_link_hops = 40  // Linux gives up after this many.
 
 pub data Scan { folders: List<Folder>, fragments: List<Fragment> }
 
@@ -18,7 +20,7 @@ pub fn read_folders(paths: [Path]) -> Scan {
     scan.folders.push(Folder { path: system.raw_name_bytes(path.display()), presence })
     if presence is not :present { continue }
 
-    for name in io.list_names(path) { scan.fragments.push(read_entry(layer, path, name)) }
+    for name in io.list_names(path) { scan.fragments.push(read_entry(stats, layer, path, name)) }
   }
 
   scan
@@ -27,14 +29,14 @@ pub fn read_folders(paths: [Path]) -> Scan {
 // A folder that's given twice, perhaps through a link, counts only at its highest priority.
 fn presence_of(stats: [system.Stat?], layer: Size) -> Presence {
   stat = stats[layer] else return :missing
-  for higher in reverse layer + 1..stats.size {
-    if stats[higher] is some(other) and other.is_same_file(stat) { return :same_as(higher) }
-  }
-
-  :present
+  if layer_of(stats, stat) is some(top) and top > layer { :same_as(top) } else { :present }
 }
 
-fn read_entry(layer: Size, folder: Path, name: Str) -> Fragment {
+fn layer_of(stats: [system.Stat?], folder: system.Stat) -> Size? {
+  stats.find_last_where(stat => stat is some(it) and it.is_same_file(folder))
+}
+
+fn read_entry(stats: [system.Stat?], layer: Size, folder: Path, name: Str) -> Fragment {
   // The loader follows a link wherever it leads, so the survey has to as well.
   inside: Path = "{folder}/{name}"
   path = inside.any_links()
@@ -42,6 +44,11 @@ fn read_entry(layer: Size, folder: Path, name: Str) -> Fragment {
   var found = Fragment { layer, name: system.raw_name_bytes(name) }
   {
     found.kind = kind_at(path)
+    follow_links(stats, path, edit found.leads_to) catch e {
+      // The way from a broken link may end in a loop.
+      if found.kind is not :broken_link or e.reason is not :invalid { fail e }
+    }
+
     if found.kind is :file { found.document = Frozen.of(read_document(path)) }
   } catch e {
     found.kind = :unreadable(reason_of(e))
@@ -73,6 +80,31 @@ fn kind_of(metadata: unix.Metadata) -> Kind {
     else => :special
   }
 }
+
+// Follows a chain of links one at a time, and notes each name in a surveyed folder on the way.
+// Renaming a fragment from or to such a name would change where the link leads.
+fn follow_links(stats: [system.Stat?], start: Path, edit places: List<Place>) {
+  var path = system.raw_name_bytes(start.display())
+  for _ in 0..max_link_hops {
+    link = path_of(path)
+    if file_details.metadata(link, follow: false)?.kind != :link { return }
+
+    target = file_details.link_target(link)
+    path = if target.starts_with("/") { target } else { concat([folder_part(path), target]) }
+    folder = folder_part(path)
+    if io.stat(path_of(concat([folder, "."]))) is some(stat)
+        and layer_of(stats, stat) is some(layer) {
+      places.push_unique(Place { layer, name: path[folder.size..] })
+    }
+  }
+}
+
+// Returns a path up to and including its last slash.
+fn folder_part(path: [u8]) -> [u8] {
+  if path.find_last('/') is some(slash) { path[..slash + 1] } else { path[..0] }
+}
+
+fn path_of(bytes: [u8]) -> Path { system.any_path(system.decode_file_name(bytes)) }
 
 // Stops at a NUL byte, so that a firmware image or a core dump in the folder isn't read whole.
 fn read_document(path: Path) -> Document {

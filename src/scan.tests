@@ -32,6 +32,22 @@ test "links are followed out of the folder" {
   expect kind_named("loop") == :broken_link
 }
 
+test "a link notes the surveyed names that it depends on, even missing ones" {
+  Fs.files["factory/real.txt"] = []
+  io.make_folders("vessel")
+  io.make_folders("elsewhere")
+  file_details.make_symlink("factory", "alias")
+  file_details.make_symlink("../elsewhere/hop", "vessel/a")
+  file_details.make_symlink("/here/vessel/b", "elsewhere/hop")
+  file_details.make_symlink("../alias/real.txt", "vessel/b")
+  file_details.make_symlink("gone.conf", "vessel/c")
+  file_details.make_symlink("d/x", "vessel/d")
+  found = read_folders(["factory", "vessel"]).fragments
+  expect found.map(it => it.leads_to.map(to => "{to.layer} {to.name.utf8_lossy()}"))
+    == [[], ["1 b", "0 real.txt"], ["0 real.txt"], ["1 gone.conf"], []]
+  expect found[4].kind == :broken_link
+}
+
 test "a pipe isn't opened" {
   io.make_folders("vessel")
   file_details.make_pipe("vessel/a.conf", 0o600)
