@@ -1,0 +1,70 @@
+import ./backup
+import ./fragment { Fragment }
+import ./helpers { entry, file, survey_of }
+
+fn advice_on(take fragments: List<Fragment>, for_all: Bool = false) -> List<Text> {
+  it = survey_of(fragments)
+  suggest(it, backup.find_all(it), for_all).map(advice => match advice.remedy {
+    :rename(preview) => "{advice.at}: {preview.name.utf8_lossy()}"
+    else => "{advice.at}: {advice.remedy}"
+  })
+}
+
+fn linked(take link: Fragment, layer: Size, name: Str) -> Fragment {
+  Fragment { ..link, leads_to: [Place { layer, name: name.bytes }] }
+}
+
+test "each kind of neglected fix gets a name" {
+  expect advice_on([file(1, "50-a.txt", "x=2")]) == ["0: 50-a.conf"]
+  expect advice_on([file(1, ".50-a.conf", "x=2")]) == ["0: 50-a.conf"]
+  expect advice_on([file(1, "50-a.conf", "x=2"), file(2, "50-a.conf", "x=1")]) == ["0: 51-a.conf"]
+  expect advice_on([file(1, "50-a.conf", "x=2"), entry(2, "50-a.conf", :null_link)])
+    == ["0: 50-a-2.conf"]
+  expect advice_on([file(each(0, 1), "100-a.conf", "x=2"), file(0, "20-b.conf", "x=1")])
+    == ["0: 21-a.conf"]
+}
+
+test "the name gets past every rival, and no further" {
+  fragments = [
+    file(1, "10-a.conf", "x=2\ny=2\nz=2"),
+    file(0, "40-b.conf", "x=1"),
+    file(0, "30-c.conf", "y=1"),
+    file(0, "90-d.conf", "z=2"),
+  ]
+  expect advice_on(fragments) == ["0: 41-a.conf"]
+}
+
+test "a fragment whose values are final anyway needs no name" {
+  expect advice_on([file(1, "a.txt", "x=1"), file(0, "b.conf", "x=1")], for_all: true) == []
+}
+
+test "defaults, backups and prose get a name only on request" {
+  loser = each(
+    file(0, "10-a.conf", "x=1"),
+    file(0, "50-a.conf", "x=1"),
+    file(1, "50-a.conf.bak", "x=1"),
+    file(1, "README", "To try it,\nset x=1\nand restart."),
+  )
+  fragments: List<Fragment> = [loser, file(1, "50-a.conf", "x=2")]
+  expect advice_on(fragments) == []
+  expect advice_on(fragments, for_all: true).size == 1
+}
+
+test "two fixes never get the same name" {
+  expect advice_on([file(0, "a.txt", "x=1"), file(1, "a.cfg", "y=1")])
+    == ["0: a.conf", "1: a-2.conf"]
+}
+
+test "a rename neither breaks a link nor brings one to life" {
+  expect advice_on([file(0, "a.txt", "x=1"), linked(file(1, "b.bak", "x=1"), 0, "a.txt")])
+    == ["0: is_linked(1)"]
+  expect advice_on([file(0, "a.txt", "x=1"), linked(entry(1, "z.conf", :broken_link), 0, "a.conf")])
+    == ["0: a-2.conf"]
+}
+
+test "no name is given if its effect is unknown, or if none fits" {
+  expect advice_on([file(0, "a.txt", "x=1"), entry(0, "b.conf", :unreadable("no"))])
+    == ["0: uncertain"]
+  expect advice_on([file(1, "a.conf", "x=1"), file(0, "z".repeat(250) + ".conf", "x=2")])
+    == ["0: no_name"]
+}
