@@ -14,6 +14,7 @@ data Options {
   folders: Folders,       // the loader's folders, lowest priority first
   endings: List<Ending>,  // an ending that the loader accepts, in place of .conf
   dotfiles: Bool,         // the loader accepts names that start with a dot
+  all: Bool,              // also suggest renames for backups and replaced defaults
 }
 
 Options is cli.Cli { folders as "FOLDER", endings as "-e --ending TEXT" }
@@ -40,7 +41,7 @@ fn main() -> u8 {
     return io.report(exit_trouble, "fragments: none of these folders exists")
   }
 
-  it = Report(found.folders, Survey(options.rules(), found.fragments))
+  it = Report(found.folders, Survey(options.rules(), found.fragments), options.all)
   io.write_stdout(it.text()) catch e {
     return io.report(exit_trouble, "fragments: the report is incomplete: {e}")
   }

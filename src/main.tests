@@ -69,6 +69,30 @@ test "warnings are printed, and make the exit code 1" with scenarios {
   })
 }
 
+test "a suggested rename is a command, with the settings that it would change" with scenarios {
+  files = [
+    ("factory/10-gnss.conf", "mask = 5\nsbas = off\n"),
+    ("factory/20-model.conf", "rate = 1\n"),
+    ("vessel/10-gnss.conf", "rate = 10\nmask = 5\n"),
+  ]
+  with_files(files, () => {
+    expect section("Suggested") == [
+      "mv -i -- vessel/10-gnss.conf vessel/21-gnss.conf",
+      "    (this also lets factory/10-gnss.conf load, which the old name hides)",
+      "    rate changes from 1 to 10",
+      "    sbas is set to off",
+    ]
+    expect run_command("factory vessel").exit_code == 1
+    expect section("Suggested", "--all factory vessel").count(it => it.starts_with("mv ")) == 2
+
+    file_details.make_symlink("10-gnss.conf", "vessel/gnss.bak")
+    expect section("Suggested") == [
+      "vessel/10-gnss.conf doesn't take effect, but no rename is suggested: "
+        + "the link vessel/gnss.bak depends on its name",
+    ]
+  })
+}
+
 test "the options give the loader's rules" with scenarios {
   with_files([("etc/.a.cfg", ""), ("etc/b.ini", ""), ("etc/c.conf", "")], () => {
     arguments = "--ending .cfg -e .ini --dotfiles etc"

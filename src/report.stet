@@ -1,20 +1,32 @@
 // Words a survey for a person to read.
 import unicode
+import ./advice { Advice }
 import ./backup
 import ./document { Key }
 import ./fragment { Folder, Kind }
+import ./rename { Rename }
 import ./show
 import ./survey { Survey }
 import ./warnings { Warning }
 
-pub type Report { folders: List<Folder>, pub readonly survey: Survey, warnings: List<Warning> }
-
-pub fn Report.new(take folders: List<Folder>, take survey: Survey) -> Report {
-  backups = backup.find_all(survey)
-  Report { folders, warnings: warnings.find_all(survey, backups), survey }
+pub type Report {
+  folders: List<Folder>,
+  pub readonly survey: Survey,
+  warnings: List<Warning>,
+  advice: List<Advice>,
 }
 
-pub fn Report.needs_attention(self) -> Bool { not @warnings.is_empty() }
+pub fn Report.new(take folders: List<Folder>, take survey: Survey, suggests_all: Bool) -> Report {
+  backups = backup.find_all(survey)
+  Report {
+    folders,
+    warnings: warnings.find_all(survey, backups),
+    advice: advice.suggest(survey, backups, suggests_all),
+    survey,
+  }
+}
+
+pub fn Report.needs_attention(self) -> Bool { not @warnings.is_empty() or not @advice.is_empty() }
 
 pub fn Report.text(self) -> Text {
   settings_title = if @survey.is_complete() {
@@ -29,6 +41,7 @@ pub fn Report.text(self) -> Text {
     section("Skipped", @skipped_lines()),
     section(settings_title, @setting_lines()),
     section("Warnings", @warnings.map(it => @warning_line(it))),
+    section("Suggested renames, each taken by itself", @advice.flat_map(it => @advice_lines(it))),
   ].join("\n")
 }
 
@@ -171,4 +184,35 @@ fn Report.warning_line(self, warning: Warning) -> Text {
     }
     :cut_at_nul(at) => "{@path(at)} is only read up to a NUL byte. It may be damaged, or in UTF-16"
   }
+}
+
+fn Report.advice_lines(self, it: Advice) -> List<Text> {
+  refusal = match it.remedy {
+    :rename(rename) => return @rename_lines(it.at, rename)
+    :is_linked(by) => "the link {@path(by)} depends on its name"
+    :uncertain => "the outcome depends on a fragment that couldn't be read"
+    :no_name => "no name that's short enough was found"
+  }
+
+  ["{@path(it.at)} doesn't take effect, but no rename is suggested: {refusal}"]
+}
+
+fn Report.rename_lines(self, at: Size, rename: Rename) -> List<Text> {
+  target = @path_in(@survey.fragments[at].layer, rename.name)
+  var lines: List<Text> = ["mv -i -- {@path(at)} {target}"]
+  if rename.uncovered is some(namesake) {
+    lines.push("    (this also lets {@path(namesake)} load, which the old name hides)")
+  }
+
+  for change in rename.changes.sorted_by(it => it.key[..]) {
+    effect = match (change.before, change.after) {
+      (some(before), some(after)) => "changes from {show.value(before)} to {show.value(after)}"
+      (none, some(after)) => "is set to {show.value(after)}"
+      (_, none) => "is no longer set"
+    }
+
+    lines.push("    {show.name(change.key)} {effect}")
+  }
+
+  lines
 }
