@@ -107,6 +107,8 @@ test "an unreadable fragment makes the settings uncertain, if the loader opens i
   with_files([("etc/a.conf", "x=1"), ("etc/b.txt", "x=2")], () => {
     file_details.chmod("etc/b.txt", 0)
     expect run_command("etc").exit_code == 0
+    expect section("Skipped", "etc")
+      == ["etc/b.txt  doesn't end in .conf; it's also unreadable (access is denied)"]
 
     file_details.chmod("etc/a.conf", 0)
     result = run_command("etc")

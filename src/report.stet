@@ -115,15 +115,16 @@ fn Report.by_name(self) -> List<Size> {
 // Returns none if the fragment loads.
 fn Report.skip_reason(self, at: Size) -> Text? {
   kind = @survey.fragments[at].kind
+  endings = @survey.rules.endings.map(it => show.name(it)).join(" or ")
+  also = if kind is :file { "" } else { "; it's also {describe(kind)}" }
   match @survey.verdicts[at] {
     :loaded => none
-    :wrong_ending if kind is :folder => describe(kind)
-    :wrong_ending => "doesn't end in {@survey.rules.endings.map(it => show.name(it)).join(" or ")}"
-    :dotfile => "starts with a dot"
-    :disabled(by) => "disabled by {@path(by)}, a link to /dev/null"
+    :wrong_ending => "doesn't end in {endings}{also}"
+    :dotfile => "starts with a dot{also}"
+    :disabled(by) => "disabled by {@path(by)}, a link to /dev/null{also}"
     :hidden(by) => match @survey.fragments[by].kind {
-      :file => "hidden by its namesake {@path(by)}"
-      else => "hidden by its namesake {@path(by)}, {describe(@survey.fragments[by].kind)}"
+      :file => "hidden by its namesake {@path(by)}{also}"
+      else => "hidden by its namesake {@path(by)}, {describe(@survey.fragments[by].kind)}{also}"
     }
     :not_loadable => describe(kind)
   }
