@@ -32,6 +32,9 @@ fn Options.rules(self) -> Rules {
 }
 
 fn main() -> u8 {
+  // The survey changes nothing on the disk.
+  claim never uses files except [files.read]
+
   options = cli.read<Options>("fragments") catch e { return cli.report(e) }
   found = scan.read_folders(options.folders.map(folder => folder.path())) catch e {
     return io.report(exit_trouble, "fragments: {e}")

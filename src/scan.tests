@@ -75,3 +75,17 @@ test "a folder that's given twice is read once" {
   expect scan.folders.map(it => it.presence) == [:same_as(2), :same_as(2), :present]
   expect scan.fragments.map(it => it.layer) == [2]
 }
+
+test "whichever call fails, the scan is right or says that it isn't" {
+  Fs.files["factory/a.conf"] = "x=1".bytes
+  Fs.files["vessel/b.conf"] = "x=2".bytes
+  file_details.make_symlink("../factory/a.conf", "vessel/c.conf")
+  expected = read_folders(["factory", "vessel"])
+
+  Fs.failing_calls = [each(0..40)]
+  scan = read_folders(["factory", "vessel"]) catch io.Error { reason: :other, .. } { return }
+  expect scan.folders == expected.folders and scan.fragments.size == 3
+  for at, it in scan.fragments {
+    expect it == expected.fragments[at] or it.kind is :unreadable(_)
+  }
+}
