@@ -1,0 +1,27 @@
+#!/usr/bin/env python3
+"""Surveys far more than a ship would have: many fragments, many fixes, and one huge file."""
+import os
+import subprocess
+
+
+def write(path, lines):
+    os.makedirs(os.path.dirname(path), exist_ok=True)
+    with open(path, "w") as file:
+        file.writelines(line + "\n" for line in lines)
+
+
+def survey(*folders):
+    run = subprocess.run([os.environ["PROGRAM"], *folders], capture_output=True, text=True)
+    assert run.returncode == 1, run.stderr
+    return run.stdout
+
+
+for unit in range(1000):
+    write(f"factory/50-unit{unit}.conf", [f"unit{unit}.key{key} = 1" for key in range(10)])
+    write(f"vessel/10-unit{unit}.conf", [f"unit{unit}.key0 = 2"])
+report = survey("factory", "vessel")
+assert report.count("overridden by") == 1000
+assert report.count("mv -i") == report.count("changes from 1 to 2") == 1000
+
+write("huge/all.txt", [f"key{key} = 1" for key in range(300_000)] + ["long = " + "x" * 10_000_000])
+assert survey("huge").count(" is set to ") == 300_001
