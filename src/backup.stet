@@ -5,7 +5,7 @@ import ./survey { Survey }
 
 // People, editors and package managers add these words to the name of a copy.
 const markers: List<Text> = [
-  "bak", "bck", "bkp", "backup", "copy", "old", "orig", "original", "prev", "previous", "save",
+  "bak", "bck", "bkp", "backup", "copy", "old", "orig", "original", "prev", "previous",
   "saved", "swp", "rpmsave", "rpmorig", "rpmnew",
 ]
 
@@ -23,7 +23,8 @@ fn words_of(name: [u8]) -> List<Name> {
 
 // A marker counts only at an end of the name, so that 40-backup-gyro.conf isn't taken for a copy.
 fn is_marked(rules: Rules, name: [u8]) -> Bool {
-  if name.has('~') or name.starts_with("#") or name.contains(".dpkg-") { return true }
+  if name.has('~') or name.starts_with("#") { return true }
+  if name.contains(".dpkg-") or name.contains(".save") { return true }
   if name.cut_last('(').1 is some(rest) and rest.cut(')') is (digits, some(_)) {
     if not digits.is_empty() and is_number(digits) { return true }
   }

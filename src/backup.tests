@@ -15,6 +15,7 @@ test "these look like backups" {
       "50-imu - Copy.conf",
       "50-imu (2).conf",
       "50-imu.conf~",
+      "50-imu.conf.save",
       "#50-imu.conf#",
       "50-imu.conf.dpkg-dist",
       "Copy of imu.conf",
@@ -36,6 +37,7 @@ test "these don't look like backups" {
       "50-gnss.conf",
       "50-gnss-2.conf",
       "50-threshold.conf",
+      "50-power-save.conf",
       "50-skjøld.conf",
       "40-backup-gyro.conf",
       "50-fix.conf.txt",
