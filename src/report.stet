@@ -41,7 +41,7 @@ pub fn Report.text(self) -> Text {
     section("Skipped", @skipped_lines()),
     section(settings_title, @setting_lines()),
     section("Warnings", @warnings.map(it => @warning_line(it))),
-    section("Suggested renames, each taken by itself", @advice.flat_map(it => @advice_lines(it))),
+    section("Suggested renames, each taken by itself", @suggestion_lines()),
   ].join("\n")
 }
 
@@ -185,6 +185,16 @@ fn Report.warning_line(self, warning: Warning) -> Text {
     }
     :cut_at_nul(at) => "{@path(at)} is only read up to a NUL byte. It may be damaged, or in UTF-16"
   }
+}
+
+fn Report.suggestion_lines(self) -> List<Text> {
+  var lines = @advice.flat_map(it => @advice_lines(it))
+  left_out = @by_name().count(at => not @survey.unmet_keys(at).is_empty()) - @advice.size
+  if left_out > 0 {
+    lines.push("(--all adds {left_out} more, for what looks like defaults, backups or prose)")
+  }
+
+  lines
 }
 
 fn Report.advice_lines(self, it: Advice) -> List<Text> {
