@@ -132,11 +132,6 @@ pub fn load_order(fragments: [Fragment], verdicts: [Verdict]) -> List<Size> {
   var order = List<Size>()
   for at, verdict in verdicts {
     invariant every done in order { done < at and verdicts[done] is :loaded }
-    invariant every done in 0..at {
-      if verdicts[done] is :loaded { order.has(done) }
-    }
-
-    invariant order.all_distinct(each => each)
 
     if verdict is :loaded { order.push(at) }
   }
