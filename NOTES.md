@@ -16,3 +16,41 @@
 5. A suggested rename lists every setting that it would change, and no other.
 6. What couldn't be read is never passed off as empty.
 7. The survey changes nothing on the disk.
+
+## Other rules that a user would notice
+**Folders**
+- A missing folder counts as empty, and the report says so. It's an error if all are missing.
+- A folder that's given twice, even through a link, counts once, at its higher priority.
+- Links are followed as this machine sees them, so an absolute link in a copied or mounted image
+  leads outside the image.
+- Pipes, sockets and devices are never opened, and are reported as skipped.
+- If the loader would open a fragment that the survey can't read, the final settings are marked
+  uncertain. No rename is suggested whose outcome depends on such a fragment.
+
+**The text of a fragment**
+- `mask` under `[gnss]` is the same setting as `gnss.mask` under no heading. Case matters.
+- Spaces around keys and values, CR before LF, and a UTF-8 byte order mark are dropped. Quotes,
+  backslashes and a `#` after a value are part of the value.
+- A line that makes no sense is ignored, and the text ends at a NUL byte. Both get a warning if the
+  fragment loads.
+- A fragment is "overridden" only where the final value differs from its own.
+
+**Warnings**
+- A name looks like a backup if it ends in a word such as bak, old, orig or copy (before any numbers
+  and the ending), has `~`, `(2)`, `.save` or `.dpkg-` in it, or starts with `#`, "Copy of" or such a
+  word and a number. So does another fragment's name with a date added, or such a word in front.
+- Two neighbors in the load order get a warning if the first starts with the greater number.
+
+**Suggested renames**
+- A neglected fix is any fragment with a value that isn't final. Without `--all`, that leaves out
+  backups, badly named files in which most lines aren't settings, and fragments in the first folder
+  that lose only to higher folders.
+- A rename stays in its folder, and sorts after the fragments that win over it. Its name isn't used
+  in any folder, pointed to by a link there, or given in another suggestion.
+- None is suggested for a fragment that a link in these folders depends on. Links from other
+  folders can't be seen.
+- Each is worked out as if it were the only one, so survey again after making one.
+
+**Output**
+- Paths and keys are spelled as bash reads them, with every byte beyond ASCII escaped. A value is
+  only quoted if it's empty, is unsafe to print or starts like a quoted one.
