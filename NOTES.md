@@ -39,6 +39,7 @@
 - A name looks like a backup if it ends in a word such as bak, old, orig or copy (before any numbers
   and the ending), has `~`, `(2)`, `.save` or `.dpkg-` in it, or starts with `#`, "Copy of" or such a
   word and a number. So does another fragment's name with a date added, or such a word in front.
+  Under `--ending=`, a name's own extension counts as its ending.
 - Two neighbors in the load order get a warning if the first starts with the greater number.
 
 **Suggested renames**

@@ -34,6 +34,14 @@ fn is_marked(rules: Rules, name: [u8]) -> Bool {
     if is_number(second) or second == "of".bytes { return true }
   }
 
+  if ends_in_marker(rules, words) { return true }
+
+  // Where the loader accepts any ending, a name's own extension stands in for it.
+  rules.endings.any(ending => ending.is_empty())
+    and ends_in_marker(rules, words_of(name.cut_last('.').0))
+}
+
+fn ends_in_marker(rules: Rules, words: [Name]) -> Bool {
   ending_words = rules.endings.flat_map(ending => words_of(ending))
   last = words.last_where(word => not is_number(word) and not ending_words.has(word))
   last is some(word) and is_marker(word)

@@ -24,6 +24,12 @@ test "these look like backups" {
   )
 }
 
+test "a marker counts before any extension, if the loader accepts them all" {
+  rules = Rules { endings: [[]] }
+  fragments = [entry(0, "20-a.old.conf"), entry(0, "40-backup-gyro.conf"), entry(0, "README")]
+  expect find_all(Survey(rules, fragments)).keys() == [0]
+}
+
 test "a date, or a marker in front of any other name, counts only beside the original" {
   expect is_backup(each("50-gnss-20270109.conf", "50-gnss.conf.2027-01-09_1200"))
   expect not is_backup("50-imu-20270109.conf")
@@ -41,6 +47,7 @@ test "these don't look like backups" {
       "50-skjøld.conf",
       "40-backup-gyro.conf",
       "50-fix.conf.txt",
+      "50-gyro-backup.txt",
       "50-imu (port).conf",
       ".conf",
       "50",
