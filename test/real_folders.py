@@ -8,20 +8,39 @@ import random
 import re
 import shutil
 import subprocess
-from collections import Counter
+from collections import Counter, namedtuple
 
 FOLDERS = [b"factory", b"vessel", b"temporary"]
 NAMES = [
     b"9-a.conf", b"20-a.conf", b"20-a-b.conf", b"21-a.conf", b"100-a.conf", b"99-z.conf",
     b"Z.conf", b"zz.conf", b"\xff'.conf", "\u00e9.conf".encode(), b"20-a.old.conf",
     b"20-a.conf.txt", b"21-a.CONF", b"30-c", b"30-c.conf", b".30-c.conf", b"$x \n.txt",
+    b"20-a.cfg", b"21-a.conf~",
 ]
+VALUES = ["0", "1", "2", "a = b # c", '"1"']
+
+Rules = namedtuple("Rules", "options endings loads_dotfiles")
+DEFAULT_RULES = Rules([], [b".conf"], False)
+OTHER_RULES = [
+    Rules(["--dotfiles"], [b".conf"], True),
+    Rules(["--ending", ".txt"], [b".txt"], False),
+    Rules(["-e", ".cfg", "-e", ".conf"], [b".cfg", b".conf"], False),
+    Rules(["-e", "a.conf", "--dotfiles", "-e", ".CONF"], [b"a.conf", b".CONF"], True),
+    Rules(["--ending="], [b""], False),
+    Rules(["--ending=", "--dotfiles"], [b""], True),
+]
+
+# What a file was written to say. `settings` has the value and the line of each key.
+Document = namedtuple("Document", "settings bad_lines is_cut_at_nul")
+documents = {}  # These are kept by inode, so they follow links and renames.
+
 WORD = r"(\$'(?:[^'\\]|\\.)*'|'[^']*'|[^\s']+)"
 
 # The random folders have to keep reaching each of these.
 PHRASES = [
     "hidden by", "disabled by", "it's also", "partly overridden", "overrides", "this also lets",
-    "depends on its name",
+    "depends on its name", "starts with a dot", "backup copy", "loads before", "isn't a setting",
+    "NUL byte", "--all adds",
 ]
 
 
@@ -40,6 +59,35 @@ def quote(path):
                           for byte in path.replace(b"'", b"\\'")) + "'"
 
 
+def write_fragment(path, rng):
+    """Writes random text, and notes what it means, so that the plain loader needs no parser."""
+    def spaced(*words):
+        return "".join(rng.choice(["", "", " ", "\t "]) + word for word in [*words, ""])
+
+    lines, settings, bad_lines, prefix = [], {}, [], ""
+    for number in range(1, rng.randrange(7)):
+        roll = rng.random()
+        if roll < 0.65:
+            key, value = rng.choice(["x", "y", "z", "X", "s.x"]), rng.choice(VALUES)
+            lines.append(spaced(key, "=", value))
+            settings[prefix + key] = (value, number)
+        elif roll < 0.75:
+            section = rng.choice(["s", "s", ""])
+            lines.append(spaced("[", section, "]"))
+            prefix = section and section + "."
+        elif roll < 0.9:
+            lines.append(spaced(rng.choice(["", "# x = 9", ";y=9", "#[t]"])))
+        else:
+            lines.append(spaced(rng.choice(["x 9", "= 9", "[t", "[t] x = 9"])))
+            bad_lines.append(number)
+
+    newline, is_cut_at_nul = rng.choice(["\n", "\r\n"]), rng.random() < 0.05
+    text = rng.choice(["", "", "\ufeff"]) + newline.join(lines) + rng.choice(["", newline])
+    with open(path, "wb") as file:
+        file.write(text.encode() + (b"\0\nx = 9\n" if is_cut_at_nul else b""))
+    documents[os.stat(path).st_ino] = Document(settings, bad_lines, is_cut_at_nul)
+
+
 def make_folders(rng):
     for folder in FOLDERS:
         shutil.rmtree(folder, ignore_errors=True)
@@ -53,16 +101,15 @@ def make_folders(rng):
             elif roll < 0.28:
                 os.mkdir(path)
             else:
-                with open(path, "w") as file:
-                    for _ in range(rng.randrange(4)):
-                        print(rng.choice("vwxyz"), "=", rng.randrange(3), file=file)
+                write_fragment(path, rng)
+
+
+def document_in(path):
+    return documents[os.stat(path).st_ino]
 
 
 def settings_in(path):
-    """Returns the value and the line of each key."""
-    with open(path) as file:
-        pairs = [line.strip().split(" = ") for line in file]
-    return {key: (value, line) for line, (key, value) in enumerate(pairs, 1)}
+    return document_in(path).settings
 
 
 def describe(path):
@@ -86,7 +133,8 @@ def names_followed(path):
 class Loader:
     """Loads the folders as they are now, by the rules in README.md."""
 
-    def __init__(self):
+    def __init__(self, rules):
+        self.rules = rules
         self.paths = [folder + b"/" + name for folder in FOLDERS for name in os.listdir(folder)]
         self.paths.sort(key=os.path.basename)
         highest = {os.path.basename(path): path for path in self.paths}
@@ -103,9 +151,9 @@ class Loader:
 
     def reason_to_ignore(self, path, highest):
         name = os.path.basename(path)
-        if not name.endswith(b".conf"):
-            return "doesn't end in .conf"
-        if name.startswith(b"."):
+        if not name.endswith(tuple(self.rules.endings)):
+            return "doesn't end in " + b" or ".join(self.rules.endings).decode()
+        if name.startswith(b".") and not self.rules.loads_dotfiles:
             return "starts with a dot"
         if highest == path:
             return None
@@ -139,14 +187,51 @@ class Loader:
                 if key in self.unmet(path):
                     yield f"    overrides {assignment(path, key)}"
 
+    def is_backup(self, path):
+        # A marker counts only before the ending, and to a loader of .txt files, .conf isn't one.
+        is_ending = self.rules.endings != [b".txt"]
+        return path.endswith(b"~") or (path.endswith(b".old.conf") and is_ending)
 
-def survey():
-    run = subprocess.run([os.environ["PROGRAM"], "--all", *FOLDERS], capture_output=True, text=True)
+    def warning_lines(self):
+        for path, following in zip(self.order, [*self.order[1:], b""]):
+            name, document = quote(path), document_in(path)
+            if self.is_backup(path):
+                keys = ", ".join(key for key in document.settings if self.sources[key] == path)
+                yield (f"{name} looks like a backup copy, but it loads, "
+                       f"and has the last word on {keys or 'no setting'}")
+            numbers = [re.match(rb"\d+", os.path.basename(it)) for it in (path, following)]
+            if all(numbers) and int(numbers[0][0]) > int(numbers[1][0]):
+                yield (f"{name} loads before {quote(following)}, "
+                       "since names are compared byte by byte")
+            if document.bad_lines:
+                first, *rest = document.bad_lines
+                others = f", like {len(rest)} other{'s' * (len(rest) > 1)}" if rest else ""
+                yield (f"{name}:{first} isn't a setting, a heading or a comment, "
+                       f"so it's ignored{others}")
+            if document.is_cut_at_nul:
+                yield f"{name} is only read up to a NUL byte. It may be damaged, or in UTF-16"
+
+    def is_likely_fix(self, path):
+        """Says whether a neglected fragment gets a suggestion without --all, by NOTES.md."""
+        if self.is_backup(path):
+            return False
+        if self.reason_to_ignore(path, highest=path):
+            return len(document_in(path).bad_lines) <= len(settings_in(path))
+        rivals = self.rivals(path) if path in self.order else []
+        return not path.startswith(b"factory/") or any(it.startswith(b"factory/") for it in rivals)
+
+
+def survey(options):
+    """Returns the exit code, and the lines under the first word of each title."""
+    command = [os.environ["PROGRAM"], *options, *FOLDERS]
+    run = subprocess.run(command, capture_output=True, text=True)
     assert run.returncode in (0, 1) and not run.stderr, run
     seen.update(phrase for phrase in PHRASES if phrase in run.stdout)
     parts = [part.splitlines() for part in run.stdout.split("\n\n")]
-    return {title.split()[0].strip(","): [line[2:] for line in lines if line != "  (none)"]
-            for title, *lines in parts}
+    return run.returncode, {
+        title.split()[0].strip(","): [line[2:] for line in lines if line != "  (none)"]
+        for title, *lines in parts
+    }
 
 
 def expect_equal(got, expected):
@@ -163,7 +248,7 @@ def check_rename(command, notes, before):
         assert source not in names_followed(path), command
 
     subprocess.run(["bash", "-c", command], check=True, stdin=subprocess.DEVNULL)
-    after = Loader()
+    after = Loader(before.rules)
     assert target in after.order and not after.unmet(target), command
     assert set(before.order) - {source} <= set(after.order), command
 
@@ -181,7 +266,14 @@ def check_rename(command, notes, before):
     return name
 
 
-def check_advice(lines, loader):
+def check_advice(lines, loader, for_all):
+    """Returns whether there was any."""
+    neglected = list(filter(loader.unmet, loader.paths))
+    expected = [path for path in neglected if for_all or loader.is_likely_fix(path)]
+    if left_out := len(neglected) - len(expected):
+        hint = f"(--all adds {left_out} more, for what looks like defaults, backups or prose)"
+        expect_equal(lines.pop(), hint)
+
     advice = []
     for line in lines:
         if line.startswith(" "):
@@ -190,7 +282,7 @@ def check_advice(lines, loader):
             advice.append((line, []))
 
     advised = [unquote(re.match(f"(?:mv -i -- )?{WORD}", line)[1]) for line, _ in advice]
-    expect_equal(sorted(advised), sorted(filter(loader.unmet, loader.paths)))
+    expect_equal(sorted(advised), sorted(expected))
 
     names = []
     for path, (line, notes) in zip(advised, advice):
@@ -202,29 +294,36 @@ def check_advice(lines, loader):
             assert path in names_followed(unquote(link)) and not notes, line
     assert len(set(names)) == len(names), names
     seen["renames"] += len(names)
+    return bool(advice)
 
 
 def cells(pattern, lines):
     return [re.fullmatch(pattern, line).groups() for line in lines]
 
 
-def check():
-    loader, report = Loader(), survey()
+def check(rules, for_all):
+    loader = Loader(rules)
+    exit_code, report = survey(rules.options + ["--all"] * for_all)
     expect_equal(cells(rf" *(\d+)  {WORD}  +(.*)", report["Loaded"]),
                  [(str(number), quote(path), loader.outcome(path))
                   for number, path in enumerate(loader.order, 1)])
     expect_equal(cells(rf"{WORD}  +(.*)", report["Skipped"]),
                  [(quote(path), reason) for path, reason in loader.reasons.items()])
     expect_equal(report["Final"], list(loader.final_lines()))
-    check_advice(report["Suggested"], loader)
+    expect_equal(report["Warnings"], list(loader.warning_lines()))
+    has_advice = check_advice(report["Suggested"], loader, for_all)
+    expect_equal(exit_code, 1 if has_advice or report["Warnings"] else 0)
 
 
 seen = Counter()
 for seed in range(400):
-    make_folders(random.Random(seed))
+    rng = random.Random(seed)
+    make_folders(rng)
     try:
-        check()
+        check(DEFAULT_RULES, for_all=True)
+        check(DEFAULT_RULES, for_all=False)
+        check(rng.choice(OTHER_RULES), for_all=rng.random() < 0.5)
     except Exception:
         print(f"The folders of seed {seed} gave a wrong report.")
         raise
-assert seen["renames"] > 1000 and all(seen[phrase] >= 10 for phrase in PHRASES), seen
+assert seen["renames"] > 2000 and all(seen[phrase] >= 10 for phrase in PHRASES), seen
