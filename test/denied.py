@@ -1,0 +1,117 @@
+#!/usr/bin/env python3
+"""Surveys files and folders that the real disk refuses to read. None may be taken for empty."""
+import os
+import shutil
+import subprocess
+import sys
+from contextlib import contextmanager
+
+# Root ignores permissions through these two capabilities. A command that's run without them is
+# refused just as an ordinary user's is.
+OVERRIDES = "-dac_override,-dac_read_search"
+IS_ROOT = os.geteuid() == 0
+AS_ORDINARY = ["setpriv", f"--bounding-set={OVERRIDES}", f"--inh-caps={OVERRIDES}"] * IS_ROOT
+DENIED = "unreadable (access is denied)"
+
+
+def run(*command):
+    return subprocess.run([*AS_ORDINARY, *command], capture_output=True, text=True)
+
+
+def write(path, text):
+    os.makedirs(os.path.dirname(path), exist_ok=True)
+    with open(path, "w") as file:
+        file.write(text)
+
+
+@contextmanager
+def mode(path, bits):
+    before = os.stat(path).st_mode
+    os.chmod(path, bits)
+    try:
+        yield
+    finally:
+        os.chmod(path, before)
+
+
+def survey(*folders):
+    """Returns the result, and the report's lines without their padding."""
+    result = run(os.environ["PROGRAM"], *(folders or ["ship/factory", "ship/vessel"]))
+    return result, [" ".join(line.split()) for line in result.stdout.splitlines()]
+
+
+def expect_uncertain(*expected):
+    result, lines = survey()
+    assert result.returncode == 2, result
+    assert result.stderr == "fragments: a fragment couldn't be read\n", result
+    assert "Final settings (UNCERTAIN, since a fragment couldn't be read)" in lines, result
+    assert all(line in lines for line in expected) and "mv -i" not in result.stdout, result
+
+
+def expect_certain(*expected):
+    result, lines = survey()
+    assert (result.returncode, result.stderr) == (1, ""), result
+    assert all(line in lines for line in ["Final settings", *expected]), result
+
+
+def expect_no_report(folder):
+    result, lines = survey("ship/factory", folder)
+    assert (result.returncode, lines) == (2, []), result
+    assert result.stderr == f'fragments: "{folder}": access is denied\n', result
+
+
+def can_be_denied():
+    if IS_ROOT and not shutil.which("setpriv"):
+        return False
+    write("probe/file", "")
+    with mode("probe/file", 0):
+        return run("true").returncode == 0 and run("cat", "probe/file").returncode != 0
+
+
+if not can_be_denied():
+    with open(os.environ["SKIP_FILE"], "w") as reason:
+        print("permissions can't be made to apply to this user", file=reason)
+    sys.exit()
+
+write("ship/factory/10-gnss.conf", "mask = 5\n")
+write("ship/factory/20-model.conf", "rate = 1\n")
+write("ship/vessel/10-gnss.conf", "rate = 10\n")
+write("ship/vessel/30-imu.txt", "filter = fast\n")
+write("private/40-log.conf", "level = debug\n")
+os.symlink("../../private/40-log.conf", "ship/vessel/40-log.conf")
+
+GNSS_RENAME = "mv -i -- ship/vessel/10-gnss.conf ship/vessel/21-gnss.conf"
+IMU_RENAME = "mv -i -- ship/vessel/30-imu.txt ship/vessel/30-imu.conf"
+NO_RENAME = ("ship/vessel/10-gnss.conf doesn't take effect, but no rename is suggested: "
+             "the outcome depends on a fragment that couldn't be read")
+expect_certain(GNSS_RENAME, IMU_RENAME)
+
+# The loader would open these.
+with mode("ship/factory/20-model.conf", 0):
+    expect_uncertain(f"ship/factory/20-model.conf {DENIED}")
+with mode("ship/vessel/10-gnss.conf", 0):
+    expect_uncertain(
+        f"ship/vessel/10-gnss.conf {DENIED}",
+        f"ship/factory/10-gnss.conf hidden by its namesake ship/vessel/10-gnss.conf, {DENIED}")
+
+# A link whose target is out of reach isn't a broken one.
+for path in ["private/40-log.conf", "private"]:
+    with mode(path, 0):
+        expect_uncertain(f"ship/vessel/40-log.conf {DENIED}", NO_RENAME)
+
+# The loader wouldn't open these, but one rename would uncover the second.
+with mode("ship/vessel/30-imu.txt", 0):
+    expect_certain(f"ship/vessel/30-imu.txt doesn't end in .conf; it's also {DENIED}", GNSS_RENAME)
+with mode("ship/factory/10-gnss.conf", 0):
+    expect_certain(NO_RENAME, IMU_RENAME)
+
+# This folder can be listed, but not entered.
+with mode("ship/vessel", 0o400):
+    expect_uncertain(f"ship/vessel/10-gnss.conf {DENIED}", f"ship/vessel/40-log.conf {DENIED}")
+
+# A folder that can't be listed, or even found, isn't a missing one.
+for bits in [0, 0o100]:
+    with mode("ship/vessel", bits):
+        expect_no_report("ship/vessel")
+with mode("private", 0):
+    expect_no_report("private/temporary")
