@@ -26,11 +26,13 @@ spec fn mentions(changes: [Change], key: Key) -> Bool {
   any change in changes { change.key == key }
 }
 
-// Every setting that differs is listed, with its true values, and no other is.
+// Every setting that differs is listed once, with its true values, and no other is.
 pub spec fn lists_exactly(changes: [Change], before: Survey, after: Survey) -> Bool {
-  (every change in changes { is_true_change(change, before, after) }) and every key: Key {
-    if differs(before, after, key) { mentions(changes, key) }
-  }
+  changes.all_distinct(change => change.key)
+    and (every change in changes { is_true_change(change, before, after) })
+    and every key: Key {
+      if differs(before, after, key) { mentions(changes, key) }
+    }
 }
 
 fn changes_between(before: Survey, after: Survey) -> List<Change> {
@@ -38,6 +40,9 @@ fn changes_between(before: Survey, after: Survey) -> List<Change> {
 
   var changes = List<Change>()
   for key, final in after.finals {
+    invariant changes.all_distinct(change => change.key)
+    invariant every change in changes { not _rest.has(change.key) }
+    invariant every change in changes { after.finals.has(change.key) }
     invariant every change in changes { is_true_change(change, before, after) }
     invariant every done, _ in after.finals {
       if not _rest.has(done) and differs(before, after, done) { mentions(changes, done) }
@@ -48,6 +53,8 @@ fn changes_between(before: Survey, after: Survey) -> List<Change> {
   }
 
   for key, had in before.finals {
+    invariant changes.all_distinct(change => change.key)
+    invariant every change in changes { after.finals.has(change.key) or not _rest.has(change.key) }
     invariant every change in changes { is_true_change(change, before, after) }
     invariant every done: Key {
       if (after.finals.has(done) or not _rest.has(done)) and differs(before, after, done) {
