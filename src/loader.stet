@@ -40,15 +40,21 @@ spec fn is_top_namesake(fragments: [Fragment], it: Fragment) -> Bool {
   }
 }
 
-spec fn hides(fragments: [Fragment], by: Int, it: Fragment) -> Bool {
-  0 <= by < fragments.size
+spec fn hides(rules: Rules, fragments: [Fragment], by: Int, it: Fragment) -> Bool {
+  has_good_name(rules, it.name)
+    and 0 <= by < fragments.size
     and fragments[by].name == it.name
     and fragments[by].layer > it.layer
     and is_top_namesake(fragments, fragments[by])
 }
 
+// The loader tries to read the fragment, whatever it then finds.
+pub spec fn opens(rules: Rules, fragments: [Fragment], it: Fragment) -> Bool {
+  has_good_name(rules, it.name) and is_top_namesake(fragments, it)
+}
+
 pub spec fn loads(rules: Rules, fragments: [Fragment], it: Fragment) -> Bool {
-  has_good_name(rules, it.name) and is_top_namesake(fragments, it) and it.kind is :file
+  opens(rules, fragments, it) and it.kind is :file
 }
 
 pub spec fn is_true_of(
@@ -59,10 +65,10 @@ pub spec fn is_true_of(
 ) -> Bool {
   match verdict {
     :wrong_ending => not has_good_ending(rules, it.name)
-    :dotfile => is_skipped_dotfile(rules, it.name)
-    :disabled(by) => hides(fragments, by, it) and fragments[by].kind is :null_link
-    :hidden(by) => hides(fragments, by, it) and fragments[by].kind is not :null_link
-    :not_loadable => it.kind is not :file
+    :dotfile => has_good_ending(rules, it.name) and is_skipped_dotfile(rules, it.name)
+    :disabled(by) => hides(rules, fragments, by, it) and fragments[by].kind is :null_link
+    :hidden(by) => hides(rules, fragments, by, it) and fragments[by].kind is not :null_link
+    :not_loadable => opens(rules, fragments, it) and it.kind is not :file
     :loaded => loads(rules, fragments, it)
   }
 }
@@ -114,9 +120,18 @@ pub fn judge(rules: Rules, fragments: [Fragment]) -> List<Verdict> {
   fragments.map(it => verdict_on(rules, fragments, it, tops[it.name]))
 }
 
+// A folder has each name once, so there should be no ties. Settling them spares the proofs from
+// assuming that.
+pub spec fn comes_before(fragments: [Fragment], a: Int, b: Int) -> Bool {
+  0 <= a < fragments.size
+    and 0 <= b < fragments.size
+    and (fragments[a].name < fragments[b].name
+      or (fragments[a].name == fragments[b].name and a < b))
+}
+
 pub spec fn is_in_byte_order(fragments: [Fragment], order: [Size]) -> Bool {
   (every at in order { at < fragments.size }) and every i in 0..order.size {
-    every j in i + 1..order.size { fragments[order[i]].name <= fragments[order[j]].name }
+    every j in i + 1..order.size { comes_before(fragments, order[i], order[j]) }
   }
 }
 
@@ -132,6 +147,9 @@ pub fn load_order(fragments: [Fragment], verdicts: [Verdict]) -> List<Size> {
   var order = List<Size>()
   for at, verdict in verdicts {
     invariant every done in order { done < at and verdicts[done] is :loaded }
+    invariant every i in 0..order.size {
+      every j in i + 1..order.size { order[i] < order[j] }
+    }
 
     if verdict is :loaded { order.push(at) }
   }

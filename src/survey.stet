@@ -34,7 +34,7 @@ spec fn is_last_word(fragments: [Fragment], order: [Size], key: Key, final: Fina
     and assignment.value == final.value
     and every at in order {
       if at < fragments.size and fragments[at].document.settings.has(key) {
-        fragments[at].name <= fragments[final.source].name
+        at == final.source or loader.comes_before(fragments, at, final.source)
       }
     }
 }
@@ -82,11 +82,37 @@ pub fn Survey.rivals(self, at: Size) -> List<Size> {
   sources.keys().sorted_by(source => @fragments[source].name[..])
 }
 
-// Returns false if the loader would open a fragment that the survey couldn't read.
+// The survey could read every fragment that the loader would open.
+pub spec fn is_all_read(survey: Survey) -> Bool {
+  every it in survey.fragments {
+    if loader.opens(survey.rules, survey.fragments, it) { it.kind is not :unreadable(_) }
+  }
+}
+
 pub fn Survey.is_complete(self) -> Bool {
+  claim result == is_all_read(self)
+
   for at, it in @fragments {
     if it.kind is :unreadable(_) and @verdicts[at] is :not_loadable { return false }
   }
 
   true
+}
+
+// `actual` is what `seen` might turn out to be, if everything in it could be read.
+spec fn might_really_be(seen: [Fragment], actual: [Fragment]) -> Bool {
+  actual.size == seen.size and every at, it in seen {
+    actual[at].layer == it.layer
+      and actual[at].name == it.name
+      and (it.kind is :unreadable(_) or identical(actual[at], it))
+  }
+}
+
+// If a survey is called complete, then the same fragments load and the final settings are the same,
+// whatever the unreadable entries really are and hold.
+pub proof fn unread_entries_dont_matter(seen: Survey, actual: Survey) {
+  require seen.is_complete()
+  require identical(actual.rules, seen.rules) and might_really_be(seen.fragments, actual.fragments)
+  claim every at in 0..seen.fragments.size { actual.order.has(at) == seen.order.has(at) }
+  claim every key: Key { actual.finals.get(key) == seen.finals.get(key) }
 }
