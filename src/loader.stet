@@ -3,7 +3,7 @@
 import ./fragment { Fragment, Name }
 
 // The names that the loader accepts.
-pub data Rules { endings: List<Name>, loads_dotfiles: Bool = false }
+pub data Rules { endings: List<Name>, loads_dotfiles: Bool = false } where endings.size > 0
 
 pub fn Rules.accepts_ending(self, name: [u8]) -> Bool {
   @endings.any(ending => name.ends_with(ending))

@@ -1,4 +1,4 @@
-// Thinks of a better name for a fragment. The rename module checks that the name works.
+// Thinks of a better name for a fragment. The rename module says why such a name works.
 import ./fragment { Name }
 import ./loader { Rules }
 
@@ -8,23 +8,57 @@ const separators = ascii_set("-_. ")
 // Returns a name that the rules accept, that isn't taken, and that sorts after `rival`. It's as
 // close to `name` as that allows. Returns none if every name that was tried is too long.
 pub fn propose(rules: Rules, name: [u8], rival: [u8], taken: Set<Name>) -> Name? {
+  claim never panics
+  claim terminates
+  claim if result is some(new) {
+    loader.has_good_name(rules, new) and not taken.has(new) and new[..] > rival and new.size <= 255
+  }
+
+  // The rest of the 255 bytes is room for "z-fix" and any number.
+  claim if every ending in rules.endings { rival.size + ending.size <= 229 } { result is not none }
+
   (stem, ending) = split_ending(rules, name[name.skip(0, ".")..])
+  stems = stems_to_try(stem, rival)
+  names = stems.map(it => first_free(it, ending, taken))
+  prove every it in names { loader.has_good_name(rules, it) and not taken.has(it) }
+  prove stems[stems.size - 1].is_prefix_of(names[stems.size - 1])
+  prove names[stems.size - 1][..] > rival
+  prove names[stems.size - 1].size <= rival.size + ending.size + 26
+  names.first_where(it => it.size <= max_name_bytes and it[..] > rival)
+}
+
+// Lists names without an ending, those most like `stem` first.
+fn stems_to_try(stem: [u8], rival: [u8]) -> List<Name> {
+  proved require stem.is_empty() or starts_without_dot(stem)
+  claim every it in result { starts_without_dot(it) }
+  claim result.last() is some(last) and last.size <= rival.size + 5 and is_past(last, rival)
+
   label = stem[stem.skip(fragment.leading_digits(stem).size, separators)..]
+  prefixes = later_prefixes(rival)
 
   var stems = List<Name>()
   if not stem.is_empty() { stems.push(stem) }
-  for text in [label, "fix".bytes] {
-    if text.is_empty() { continue }
-    for prefix in later_prefixes(rival) { stems.push(concat([prefix, "-", text])) }
+  if not label.is_empty() {
+    stems.append(prefixes.map(prefix => concat([prefix, "-", label])))
   }
 
+  stems.append(prefixes.map(prefix => concat([prefix, "-fix"])))
   stems
-    .map(it => first_free(it, ending, taken))
-    .first_where(it => it.size <= max_name_bytes and it[..] > rival)
+}
+
+spec fn starts_without_dot(name: [u8]) -> Bool { name.size > 0 and name[0] != '.' }
+
+// Every name that starts with `prefix` sorts after `rival`.
+spec fn is_past(prefix: [u8], rival: [u8]) -> Bool {
+  every name: Name {
+    if prefix.is_prefix_of(name) { name[..] > rival }
+  }
 }
 
 // Returns the name without its ending, right or wrong, and the ending that it should have.
 fn split_ending(rules: Rules, name: [u8]) -> (Name, Name) {
+  claim result.0.is_prefix_of(name) and rules.endings.has(result.1)
+
   for ending in rules.endings {
     if name.strip_suffix(ending) is some(stem) { return (stem, ending) }
   }
@@ -36,14 +70,16 @@ fn split_ending(rules: Rules, name: [u8]) -> (Name, Name) {
     }
   }
 
-  ending = rules.endings.first() else panic("the rules accept at least one ending")
   (stem, extension) = name.cut_last('.')
   is_ending = extension is some(text) and text.all(byte => byte.is_letter())
-  (if is_ending { stem } else { name }, ending)
+  (if is_ending { stem } else { name }, rules.endings[0])
 }
 
 // Lists ways to begin a name, the most usual first. The last one always sorts after `rival`.
 fn later_prefixes(rival: [u8]) -> List<Name> {
+  claim every prefix in result { starts_without_dot(prefix) }
+  claim result.last() is some(last) and last.size <= rival.size + 1 and is_past(last, rival)
+
   var prefixes = List<Name>()
   digits = fragment.leading_digits(rival)
   if digits.find_last_where(digit => digit != '9') is some(at) {
@@ -57,11 +93,33 @@ fn later_prefixes(rival: [u8]) -> List<Name> {
 }
 
 fn first_free(stem: [u8], ending: [u8], taken: Set<Name>) -> Name {
+  claim not taken.has(result) and stem.is_prefix_of(result) and result.ends_with(ending)
+  claim result.size <= stem.size + 21 + ending.size
+
   var name = concat([stem, ending]), number = 1
   while taken.has(name) {
+    invariant number >= 1 and name == numbered(stem, number, ending)
+    invariant every n in 1..number { taken.has(numbered(stem, n, ending)) }
+    invariant number <= taken.size + 1
+    decreases taken.size + 1 - number
+
+    // Each number gives another name, so there can't be more tries than names that are taken.
+    proof all_taken_are_few(stem, ending, taken, number)
+
     number += 1
     name = concat([stem, "-{number}", ending])
   }
 
   name
+}
+
+spec fn numbered(stem: [u8], number: Int, ending: [u8]) -> [u8] {
+  if number == 1 { stem + ending } else { stem + ['-'] + signed_decimal(number) + ending }
+}
+
+proof fn all_taken_are_few(stem: [u8], ending: [u8], taken: Set<Name>, count: Int) {
+  require count >= 0, every n in 1..count + 1 { taken.has(numbered(stem, n, ending)) }
+  claim count <= taken.size
+
+  pigeonhole(range_list(1, count + 1), n => numbered(stem, n, ending), taken.keys())
 }
