@@ -2,7 +2,7 @@
 import ./fragment { Name, Place }
 import ./naming
 import ./rename { Rename }
-import ./survey { Survey }
+import ./survey { Survey, is_neglected, is_unmet }
 
 pub type Remedy =
   | rename(Rename)
@@ -25,20 +25,31 @@ fn is_likely_fix(survey: Survey, at: Size) -> Bool {
   }
 }
 
+// Returns the name that a fix has to sort after, which is empty if nothing wins over it.
+fn last_rival_name(survey: Survey, at: Size) -> Name {
+  proved require is_neglected(survey, at)
+  claim every key, final in survey.finals {
+    if is_unmet(survey, at, key) { survey.fragments[final.source].name <= result }
+  }
+
+  claim if survey.order.has(at) { survey.fragments[at].name <= result }
+  claim result.is_empty() or any it in survey.fragments { it.name == result }
+
+  if survey.rivals(at).last() is some(last) { survey.fragments[last].name } else { [] }
+}
+
 // `taken` has every name that's in use, and every one that a link points to.
 fn remedy_for(survey: Survey, at: Size, taken: Set<Name>) -> Remedy {
+  proved require is_neglected(survey, at)
+  proved require every it in survey.fragments { taken.has(it.name) }
+
   it = survey.fragments[at]
   place = Place { layer: it.layer, name: it.name }
   if survey.fragments.find_where(other => other.leads_to.has(place)) is some(link) {
     return :is_linked(link)
   }
 
-  rival: Name = if survey.rivals(at).last() is some(last) {
-    survey.fragments[last].name
-  } else {
-    []
-  }
-
+  rival = last_rival_name(survey, at)
   name = naming.propose(survey.rules, it.name, rival, taken) else return :no_name
   if rename.preview(survey, at, name) is some(preview) { :rename(preview) } else { :uncertain }
 }

@@ -6,7 +6,9 @@ fn advice_on(take fragments: List<Fragment>, for_all: Bool = false) -> List<Text
   it = survey_of(fragments)
   suggest(it, backup.find_all(it), for_all).map(advice => match advice.remedy {
     :rename(preview) => "{advice.at}: {preview.name.utf8_lossy()}"
-    else => "{advice.at}: {advice.remedy}"
+    :is_linked(by) => "{advice.at}: is_linked({by})"
+    :uncertain => "{advice.at}: uncertain"
+    :no_name => "{advice.at}: no_name"
   })
 }
 

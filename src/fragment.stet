@@ -1,5 +1,5 @@
 // What the survey knows about the configuration folders and their entries.
-import ./document { Document, Key }
+import ./document { Document }
 
 // Names are bytes, since that's what the loader compares. They needn't be UTF-8.
 pub type Name = List<u8>
@@ -24,11 +24,9 @@ pub data Fragment {
   layer: Size,  // The position of its folder. A higher layer has priority.
   name: Name,
   kind: Kind = :file,
-  document: Frozen<Document> = Frozen.of(Document {}),  // It's empty unless this is a file.
+  document: Frozen<Document> = Frozen.of(Document {}),
   leads_to: List<Place> = [],  // If it's a link, it depends on what has these names.
-}
-
-pub fn Fragment.sets(self, key: Key) -> Bool { @document.settings.has(key) }
+} where kind is :file or document.settings.is_empty()
 
 // Only a folder that's present has fragments.
 pub type Presence = present | missing | same_as(layer: Size)

@@ -1,7 +1,8 @@
 // Works out what renaming a fragment would do, by surveying the folders as they would then be.
 import ./document { Key, Value }
 import ./fragment { Fragment, Name }
-import ./survey { Survey }
+import ./loader
+import ./survey { Survey, is_all_read }
 
 // A value is none if the key isn't set.
 pub data Change { key: Key, before: Value?, after: Value? }
@@ -9,7 +10,8 @@ pub data Change { key: Key, before: Value?, after: Value? }
 pub data Rename {
   name: Name,
   changes: List<Change>,
-  uncovered: Size?,  // A namesake that the old name was hiding, and that would now load.
+  uncovered: Size?,          // A namesake that the old name was hiding, and that would now load.
+  after: ProofOnly<Survey>,  // The folders as they would then be.
 }
 
 spec fn differs(before: Survey, after: Survey, key: Key) -> Bool {
@@ -68,15 +70,19 @@ fn changes_between(before: Survey, after: Survey) -> List<Change> {
   changes
 }
 
-pub fn survey_after(survey: Survey, at: Size, name: Name) -> Survey {
-  require at < survey.fragments.size
+// Nothing differs but that one name.
+spec fn is_renamed(before: Survey, after: Survey, at: Size, name: Name) -> Bool {
+  at < before.fragments.size
+    and identical(after.rules, before.rules)
+    and identical(after.fragments, before.fragments.with_item_at(at, Fragment {
+      ..before.fragments[at],
+      name,
+    }))
+}
 
-  // Nothing differs but that one name.
-  claim identical(result.rules, survey.rules)
-  claim identical(result.fragments, survey.fragments.with_item_at(at, Fragment {
-    ..survey.fragments[at],
-    name,
-  }))
+fn survey_after(survey: Survey, at: Size, name: Name) -> Survey {
+  require at < survey.fragments.size
+  claim is_renamed(survey, result, at, name)
 
   var fragments = survey.fragments
   fragments[at].name = name
@@ -92,26 +98,98 @@ pub spec fn takes_effect(survey: Survey, at: Size) -> Bool {
     }
 }
 
-// Says what giving a fragment a new name would do. The name has to be free in every folder, and
-// has to make the fragment take effect. Returns none if the outcome depends on an unreadable file.
-pub fn preview(survey: Survey, at: Size, name: Name) -> Rename? {
-  require at < survey.fragments.size
-  require survey.fragments.all(it => it.name != name)
-  claim (result is not none)
-    == (survey.is_complete() and survey_after(survey, at, name).is_complete())
-  claim if result is some(rename) {
-    rename.name == name
-      and takes_effect(survey_after(survey, at, name), at)
-      and lists_exactly(rename.changes, survey, survey_after(survey, at, name))
+pub spec fn is_free(survey: Survey, name: Name) -> Bool {
+  every it in survey.fragments { it.name != name }
+}
+
+// The name is one that the loader accepts, and it sorts after whatever wins over the fragment. It
+// doesn't move a loaded fragment forward, where something else might win.
+pub spec fn is_promising(survey: Survey, at: Size, name: Name) -> Bool {
+  at < survey.fragments.size
+    and survey.fragments[at].kind is :file
+    and loader.has_good_name(survey.rules, name)
+    and is_free(survey, name)
+    and (not survey.order.has(at) or survey.fragments[at].name < name)
+    and every key, it in survey.fragments[at].document.settings {
+      if survey.finals.get(key) is some(final) and final.value != it.value {
+        survey.fragments[final.source].name < name
+      }
+    }
+}
+
+// Whatever loaded still loads.
+spec fn hides_nothing(before: Survey, after: Survey) -> Bool {
+  every at in before.order { after.order.has(at) }
+}
+
+// `uncovered` is a namesake that starts to load, and is none only if no other fragment does.
+spec fn tells_uncovered(before: Survey, after: Survey, at: Size, uncovered: Size?) -> Bool {
+  match uncovered {
+    some(other) => other != at
+      and after.order.has(other)
+      and not before.order.has(other)
+      and other < before.fragments.size
+      and at < before.fragments.size
+      and before.fragments[other].name == before.fragments[at].name
+    none => every other in after.order { other == at or before.order.has(other) }
   }
+}
+
+// The rename overwrites and hides nothing, makes the fragment take effect, and does what it says.
+pub spec fn is_sound(before: Survey, at: Size, rename: Rename) -> Bool {
+  is_renamed(before, rename.after, at, rename.name)
+    and is_free(before, rename.name)
+    and hides_nothing(before, rename.after)
+    and takes_effect(rename.after, at)
+    and lists_exactly(rename.changes, before, rename.after)
+    and tells_uncovered(before, rename.after, at, rename.uncovered)
+    and is_all_read(before)
+    and is_all_read(rename.after)
+}
+
+// The loader opens something unreadable, or the fragment has an unreadable namesake.
+pub spec fn is_in_doubt(survey: Survey, at: Size) -> Bool {
+  not is_all_read(survey) or any it in survey.fragments {
+    it.kind is :unreadable(_)
+      and at < survey.fragments.size
+      and it.name == survey.fragments[at].name
+  }
+}
+
+// Says what giving a fragment a new name would do. Returns none if the outcome depends on an
+// unreadable file.
+pub fn preview(survey: Survey, at: Size, name: Name) -> Rename? {
+  proved require is_promising(survey, at, name)
+  claim never panics
+  claim (result is not none)
+    == (is_all_read(survey) and is_all_read(survey_after(survey, at, name)))
+  claim if result is some(rename) { rename.name == name and is_sound(survey, at, rename) }
+  claim if result is none { is_in_doubt(survey, at) }
 
   after = survey_after(survey, at, name)
+  proof only_namesakes_are_affected(survey, after, at, name)
+  proof promising_name_works(survey, after, at, name)
   if not survey.is_complete() or not after.is_complete() { return none }
-  if not after.order.has(at) or not after.unmet_keys(at).is_empty() {
-    panic("a proposed name has to make its fragment take effect")
-  }
 
   uncovered =
     after.order.first_where(other => other != at and survey.verdicts[other] is not :loaded)
-  Rename { name, changes: changes_between(survey, after), uncovered }
+  Rename { name, changes: changes_between(survey, after), uncovered, after: proof_only(after) }
+}
+
+proof fn only_namesakes_are_affected(before: Survey, after: Survey, at: Size, name: Name) {
+  require is_renamed(before, after, at, name), is_promising(before, at, name)
+  claim after.order.has(at) and hides_nothing(before, after)
+  claim every other, it in before.fragments {
+    if other != at and loader.opens(after.rules, after.fragments, it) {
+      loader.opens(before.rules, before.fragments, it)
+        or (before.order.has(at) and it.name == before.fragments[at].name)
+    }
+  }
+}
+
+proof fn promising_name_works(before: Survey, after: Survey, at: Size, name: Name) {
+  require is_renamed(before, after, at, name), is_promising(before, at, name)
+  claim takes_effect(after, at)
+
+  only_namesakes_are_affected(before, after, at, name)
 }

@@ -69,8 +69,22 @@ pub fn Survey.new(take rules: Rules, take fragments: List<Fragment>) -> Survey {
 
 pub fn Survey.value_of(self, key: Key) -> Value? { @finals.get(key)?.value }
 
-// Returns the keys that a fragment sets to something other than their final values.
+// The fragment sets the key to something other than its final value.
+pub spec fn is_unmet(survey: Survey, at: Size, key: Key) -> Bool {
+  at < survey.fragments.size
+    and survey.fragments[at].document.settings.get(key) is some(it)
+    and survey.finals.get(key)?.value != it.value
+}
+
+pub spec fn is_neglected(survey: Survey, at: Size) -> Bool {
+  any key: Key { is_unmet(survey, at, key) }
+}
+
 pub fn Survey.unmet_keys(self, at: Size) -> List<Key> {
+  require at < @fragments.size
+  claim every key: Key { result.has(key) == is_unmet(self, at, key) }
+  claim result.is_empty() == not is_neglected(self, at)
+
   @fragments[at].document.settings.filter_map((key, assignment) => {
     if @value_of(key) == assignment.value { none } else { some(key) }
   })
@@ -78,6 +92,20 @@ pub fn Survey.unmet_keys(self, at: Size) -> List<Key> {
 
 // Returns the loaded fragments whose values win over this one's, in the order that they load.
 pub fn Survey.rivals(self, at: Size) -> List<Size> {
+  require at < @fragments.size
+  claim every key, final in @finals {
+    if is_unmet(self, at, key) { result.has(final.source) }
+  }
+
+  claim every rival in result {
+    rival < @fragments.size
+      and any key, final in @finals { final.source == rival and is_unmet(self, at, key) }
+  }
+
+  claim every i in 0..result.size {
+    every j in i + 1..result.size { @fragments[result[i]].name <= @fragments[result[j]].name }
+  }
+
   sources = Set.of(@unmet_keys(at).filter_map(key => @finals.get(key)?.source))
   sources.keys().sorted_by(source => @fragments[source].name[..])
 }
