@@ -1,5 +1,5 @@
 // Picks out the fixes that don't take effect, and suggests a name for each.
-import ./fragment { Name, Place }
+import ./fragment { Fragment, Name, Place }
 import ./naming
 import ./rename { Rename }
 import ./survey { Survey, is_neglected, is_unmet }
@@ -11,6 +11,64 @@ pub type Remedy =
   | no_name
 
 pub data Advice { at: Size, remedy: Remedy }
+
+spec fn links_to(link: Fragment, it: Fragment) -> Bool {
+  any place in link.leads_to { place.layer == it.layer and place.name == it.name }
+}
+
+// Renaming `it` to `name` neither breaks a link nor brings one to life.
+spec fn is_clear_of_links(survey: Survey, it: Fragment, name: Name) -> Bool {
+  every link in survey.fragments {
+    not links_to(link, it) and every place in link.leads_to { place.name != name }
+  }
+}
+
+// A name and an ending together come near the limit on a name's size.
+spec fn is_short_of_room(survey: Survey) -> Bool {
+  any it in survey.fragments {
+    any ending in survey.rules.endings { it.name.size + ending.size > 229 }
+  }
+}
+
+// The fragment needs advice, and gets either a rename that works or a true reason for having none.
+pub spec fn is_right(survey: Survey, at: Size, remedy: Remedy) -> Bool {
+  at < survey.fragments.size and is_neglected(survey, at) and match remedy {
+    :rename(it) => rename.is_sound(survey, at, it)
+      and it.name.size <= 255
+      and is_clear_of_links(survey, survey.fragments[at], it.name)
+    :is_linked(by) =>
+      by < survey.fragments.size and links_to(survey.fragments[by], survey.fragments[at])
+    :uncertain => rename.is_in_doubt(survey, at)
+    :no_name => is_short_of_room(survey)
+  }
+}
+
+// No fragment is advised twice, and no name is suggested twice.
+pub spec fn has_no_repeats(advice: [Advice]) -> Bool {
+  every i in 0..advice.size {
+    every j in 0..i {
+      advice[j].at < advice[i].at
+        and if advice[i].remedy is :rename(a) and advice[j].remedy is :rename(b) {
+          a.name != b.name
+        }
+    }
+  }
+}
+
+pub spec fn covers(advice: [Advice], at: Size) -> Bool {
+  any it in advice { it.at == at }
+}
+
+// It's above the first folder, and has no more lines that make no sense than it has settings.
+spec fn is_plainly_a_fix(it: Fragment) -> Bool {
+  it.layer > 0 and it.document.bad_lines.size <= it.document.settings.size
+}
+
+spec fn has_every_name(taken: Set<Name>, fragments: [Fragment]) -> Bool {
+  every it in fragments {
+    taken.has(it.name) and every place in it.leads_to { taken.has(place.name) }
+  }
+}
 
 // Whether a fragment that doesn't take effect was probably meant to.
 fn is_likely_fix(survey: Survey, at: Size) -> Bool {
@@ -38,10 +96,11 @@ fn last_rival_name(survey: Survey, at: Size) -> Name {
   if survey.rivals(at).last() is some(last) { survey.fragments[last].name } else { [] }
 }
 
-// `taken` has every name that's in use, and every one that a link points to.
 fn remedy_for(survey: Survey, at: Size, taken: Set<Name>) -> Remedy {
   proved require is_neglected(survey, at)
-  proved require every it in survey.fragments { taken.has(it.name) }
+  proved require has_every_name(taken, survey.fragments)
+  claim is_right(survey, at, result)
+  claim if result is :rename(it) { not taken.has(it.name) }
 
   it = survey.fragments[at]
   place = Place { layer: it.layer, name: it.name }
@@ -54,16 +113,49 @@ fn remedy_for(survey: Survey, at: Size, taken: Set<Name>) -> Remedy {
   if rename.preview(survey, at, name) is some(preview) { :rename(preview) } else { :uncertain }
 }
 
-// With `for_all`, this also covers backups, replaced defaults and files that are mostly prose.
-pub fn suggest(survey: Survey, backups: Set<Size>, for_all: Bool) -> List<Advice> {
+// Returns every name that's in use, and every one that a link points to.
+fn names_in_use(fragments: [Fragment]) -> Set<Name> {
+  claim has_every_name(result, fragments)
+
   var taken = Set<Name>()
-  for it in survey.fragments {
+  for it in fragments {
     taken.add(it.name)
     for place in it.leads_to { taken.add(place.name) }
   }
 
-  var found = List<Advice>()
+  taken
+}
+
+// With `for_all`, this also covers backups, replaced defaults and files that are mostly prose.
+pub fn suggest(survey: Survey, backups: Set<Size>, for_all: Bool) -> List<Advice> {
+  claim never panics
+  claim terminates
+  claim every it in result { is_right(survey, it.at, it.remedy) }
+  claim has_no_repeats(result)
+
+  // No neglected fix is passed over.
+  claim every at, it in survey.fragments {
+    if is_neglected(survey, at) and (for_all or (is_plainly_a_fix(it) and not backups.has(at))) {
+      covers(result, at)
+    }
+  }
+
+  var taken = names_in_use(survey.fragments), found = List<Advice>()
   for at, _ in survey.fragments {
+    invariant has_every_name(taken, survey.fragments)
+    invariant every it in found { it.at < at and is_right(survey, it.at, it.remedy) }
+    invariant every it in found {
+      if it.remedy is :rename(r) { taken.has(r.name) }
+    }
+
+    invariant has_no_repeats(found)
+    invariant every done, it in survey.fragments[..at] {
+      if is_neglected(survey, done)
+          and (for_all or (is_plainly_a_fix(it) and not backups.has(done))) {
+        covers(found, done)
+      }
+    }
+
     if survey.unmet_keys(at).is_empty() { continue }
     if not for_all and (backups.has(at) or not is_likely_fix(survey, at)) { continue }
 
