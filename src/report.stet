@@ -4,19 +4,27 @@ import ./advice { Advice }
 import ./backup
 import ./document { Key }
 import ./fragment { Folder, Kind }
-import ./rename { Rename }
+import ./rename { Change, Rename }
 import ./show
-import ./survey { Survey }
+import ./survey { Survey, is_all_read, is_neglected }
 import ./warnings { Warning }
 
 pub type Report {
   folders: List<Folder>,
   pub readonly survey: Survey,
   warnings: List<Warning>,
-  advice: List<Advice>,
+  pub readonly advice: List<Advice>,
 }
+  // The advice is about this survey, and it's right.
+  claim every it in @advice { advice.is_right(@survey, it.at, it.remedy) }
+  claim advice.has_no_repeats(@advice)
 
 pub fn Report.new(take folders: List<Folder>, take survey: Survey, suggests_all: Bool) -> Report {
+  claim identical(result.survey, old survey) and identical(result.folders, old folders)
+  claim every at, _ in result.survey.fragments {
+    if suggests_all and is_neglected(result.survey, at) { advice.covers(result.advice, at) }
+  }
+
   backups = backup.find_all(survey)
   Report {
     folders,
@@ -29,17 +37,11 @@ pub fn Report.new(take folders: List<Folder>, take survey: Survey, suggests_all:
 pub fn Report.needs_attention(self) -> Bool { not @warnings.is_empty() or not @advice.is_empty() }
 
 pub fn Report.text(self) -> Text {
-  settings_title = if @survey.is_complete() {
-    "Final settings"
-  } else {
-    "Final settings (UNCERTAIN, since a fragment couldn't be read)"
-  }
-
   [
     section("Folders, lowest priority first", @folder_lines()),
-    section("Loaded, in order", @loaded_lines()),
-    section("Skipped", @skipped_lines()),
-    section(settings_title, @setting_lines()),
+    section("Loaded, in order", columns(@loaded_rows(), [:right])),
+    section("Skipped", columns(@skipped_rows())),
+    section(@settings_title(), @setting_lines()),
     section("Warnings", @warnings.map(it => @warning_line(it))),
     section("Suggested renames, each taken by itself", @suggestion_lines()),
   ].join("\n")
@@ -80,10 +82,15 @@ fn Report.folder_lines(self) -> List<Text> {
   })
 }
 
-fn Report.loaded_lines(self) -> List<Text> {
+fn Report.loaded_rows(self) -> List<List<Text>> {
+  claim result.size == @survey.order.size
+  claim every index, at in @survey.order {
+    result[index] is [number, path, _] and number == "{index + 1}" and path == @path(at)
+  }
+
   var rows = List<List<Text>>()
   for index, at in @survey.order { rows.push(["{index + 1}", @path(at), @outcome(at)]) }
-  columns(rows, [:right])
+  rows
 }
 
 // Says what becomes of the settings in a loaded fragment.
@@ -95,30 +102,44 @@ fn Report.outcome(self, at: Size) -> Text {
   "{if unmet < count { "partly " } else { "" }}overridden by {@paths(@survey.rivals(at))}"
 }
 
-fn Report.skipped_lines(self) -> List<Text> {
-  var rows = List<List<Text>>()
-  for at in @by_name() {
-    if @skip_reason(at) is some(reason) { rows.push([@path(at), reason]) }
+fn Report.skipped_rows(self) -> List<List<Text>> {
+  claim result.size == @skipped().size
+  claim every index, at in @skipped() {
+    result[index] is [path, reason] and path == @path(at) and reason == @skip_reason(at)
   }
 
-  columns(rows)
+  @skipped().map(at => [@path(at), @skip_reason(at)])
 }
 
-// Lists every fragment, with namesakes side by side.
-fn Report.by_name(self) -> List<Size> {
+// Lists the fragments that don't load, with namesakes side by side.
+fn Report.skipped(self) -> List<Size> {
+  // Between them, the two lists have each fragment once.
+  claim every at in result {
+    at < @survey.fragments.size and @survey.verdicts[at] is not :loaded
+  }
+
+  claim every at, _ in @survey.fragments { @survey.order.count_of(at) + result.count_of(at) == 1 }
+
   var positions = List<Size>()
-  for at, _ in @survey.fragments { positions.push(at) }
+  for at, verdict in @survey.verdicts {
+    invariant positions.all_distinct(each => each)
+    invariant every done in positions { done < at and @survey.verdicts[done] is not :loaded }
+
+    if verdict is not :loaded { positions.push(at) }
+  }
+
   positions.sort_by(at => @survey.fragments[at].name[..])
   positions
 }
 
-// Returns none if the fragment loads.
-fn Report.skip_reason(self, at: Size) -> Text? {
+fn Report.skip_reason(self, at: Size) -> Text {
+  require @survey.verdicts[at] is not :loaded
+
   kind = @survey.fragments[at].kind
   endings = @survey.rules.endings.map(it => show.name(it)).join(" or ")
   also = if kind is :file { "" } else { "; it's also {describe(kind)}" }
   match @survey.verdicts[at] {
-    :loaded => none
+    :loaded => never
     :wrong_ending => "doesn't end in {endings}{also}"
     :dotfile => "starts with a dot{also}"
     :disabled(by) => "disabled by {@path(by)}, a link to /dev/null{also}"
@@ -141,23 +162,42 @@ fn describe(kind: Kind) -> Text {
   }
 }
 
+fn Report.settings_title(self) -> Text {
+  claim result.starts_with("Final settings (UNCERTAIN") == not is_all_read(@survey)
+
+  if @survey.is_complete() {
+    "Final settings"
+  } else {
+    "Final settings (UNCERTAIN, since a fragment couldn't be read)"
+  }
+}
+
 // Shows a fragment's value for a key, and where that's written.
 fn Report.assignment(self, at: Size, key: Key) -> Text {
   it = @survey.fragments[at].document.settings[key]
   "{show.value(it.value)}  ({@path(at)}:{it.line})"
 }
 
+fn Report.final_line(self, key: Key) -> Text {
+  "{show.name(key)} = {@assignment(@survey.finals[key].source, key)}"
+}
+
 fn Report.setting_lines(self) -> List<Text> {
+  claim every key, _ in @survey.finals { result.has(@final_line(key)) }
+
   var overridden = Map<Key, List<Size>>()
   for at in reverse @survey.order {
     for key in @survey.unmet_keys(at) { overridden.get_or_insert(key, []).push(at) }
   }
 
+  keys = @survey.finals.keys().sorted()
   var lines = List<Text>()
-  for key in @survey.finals.keys().sorted() {
-    lines.push("{show.name(key)} = {@assignment(@survey.finals[key].source, key)}")
+  for index, key in keys {
+    invariant every done in keys[..index] { lines.has(@final_line(done)) }
+
+    lines.push(@final_line(key))
     losers = overridden.get(key) else continue
-    for at in losers { lines.push("    overrides {@assignment(at, key)}") }
+    lines.append(losers.map(at => "    overrides {@assignment(at, key)}"))
   }
 
   lines
@@ -188,8 +228,16 @@ fn Report.warning_line(self, warning: Warning) -> Text {
 }
 
 fn Report.suggestion_lines(self) -> List<Text> {
+  // Every rename is shown in full.
+  claim every it in @advice {
+    if it.remedy is :rename(rename) {
+      every line in @rename_lines(it.at, rename) { result.has(line) }
+    }
+  }
+
   var lines = @advice.flat_map(it => @advice_lines(it))
-  left_out = @by_name().count(at => not @survey.unmet_keys(at).is_empty()) - @advice.size
+  everything = @survey.order + @skipped()
+  left_out = everything.count(at => not @survey.unmet_keys(at).is_empty()) - @advice.size
   if left_out > 0 {
     lines.push("(--all adds {left_out} more, for what looks like defaults, backups or prose)")
   }
@@ -209,21 +257,30 @@ fn Report.advice_lines(self, it: Advice) -> List<Text> {
 }
 
 fn Report.rename_lines(self, at: Size, rename: Rename) -> List<Text> {
-  target = @path_in(@survey.fragments[at].layer, rename.name)
-  var lines: List<Text> = ["mv -i -- {@path(at)} {target}"]
+  // The command is for the name that was previewed, in the same folder. Each change has its line.
+  claim result.first() == @command(at, rename.name)
+  claim every change in rename.changes { result.has(change_line(change)) }
+  claim result.size == rename.changes.size + if rename.uncovered is none { 1 } else { 2 }
+
+  var lines: List<Text> = [@command(at, rename.name)]
   if rename.uncovered is some(namesake) {
     lines.push("    (this also lets {@path(namesake)} load, which the old name hides)")
   }
 
-  for change in rename.changes.sorted_by(it => it.key[..]) {
-    effect = match (change.before, change.after) {
-      (some(before), some(after)) => "changes from {show.value(before)} to {show.value(after)}"
-      (none, some(after)) => "is set to {show.value(after)}"
-      (_, none) => "is no longer set"
-    }
+  lines.append(rename.changes.sorted_by(it => it.key[..]).map(change_line))
+  lines
+}
 
-    lines.push("    {show.name(change.key)} {effect}")
+fn Report.command(self, at: Size, name: [u8]) -> Text {
+  "mv -i -- {@path(at)} {@path_in(@survey.fragments[at].layer, name)}"
+}
+
+fn change_line(change: Change) -> Text {
+  effect = match (change.before, change.after) {
+    (some(before), some(after)) => "changes from {show.value(before)} to {show.value(after)}"
+    (none, some(after)) => "is set to {show.value(after)}"
+    (_, none) => "is no longer set"
   }
 
-  lines
+  "    {show.name(change.key)} {effect}"
 }
