@@ -35,6 +35,19 @@ fn main() -> u8 {
   // The survey changes nothing on the disk.
   claim never uses files except [files.read]
 
+  // Apart from --help, an exit code of 0 or 1 means that it printed the report on just what it
+  // scanned, and that it could read all that the loader would open.
+  claim if result < 2 {
+    cli.read<Options> failed _ or any scan.read_folders(_) returned found {
+      any Report.text(it) returned text {
+        io.printed() == text.bytes
+          and identical(it.survey.fragments, found.fragments)
+          and survey.is_all_read(it.survey)
+          and (result == 0) == not it.needs_attention()
+      }
+    }
+  }
+
   options = cli.read<Options>("fragments") catch e { return cli.report(e) }
   found = scan.read_folders(options.folders.map(folder => folder.path())) catch e {
     return io.report(exit_trouble, "fragments: {e}")

@@ -13,21 +13,88 @@ pub data Scan { folders: List<Folder>, fragments: List<Fragment> }
 // Reads the folders, which are given with the lowest priority first. It fails if one can't be
 // listed, since any name in it could hide another. An entry that can't be read is kept, as such.
 pub fn read_folders(paths: [Path]) -> Scan {
-  stats = paths.map(path => io.stat(path))
+  claim if succeeds {
+    io.list_names never failed and result.folders.size == paths.size
+  }
+
+  // Each folder that's present was read, and none of its entries is left out.
+  claim if succeeds {
+    every layer, folder in result.folders {
+      folder.presence is not :present or any read_folder(_, read_layer, path) returned entries {
+        read_layer == layer and path == paths[layer] and has_all(result.fragments, entries)
+      }
+    }
+  }
+
+  // A folder is only called missing if the system says so, and not because it couldn't be reached.
+  claim if succeeds {
+    every layer, folder in result.folders {
+      folder.presence is not :missing
+        or any io.stat(path) returned stat { path == paths[layer] and stat is none }
+    }
+  }
+
+  var stats = List<system.Stat?>()
+  for layer, path in paths {
+    invariant stats.size == layer
+    invariant every done, seen in stats {
+      seen is not none or any io.stat(asked) returned stat { asked == paths[done] and stat is none }
+    }
+
+    stats.push(io.stat(path))
+  }
+
   var scan = Scan { folders: [], fragments: [] }
   for layer, path in paths {
+    invariant scan.folders.size == layer
+    invariant every done, folder in scan.folders {
+      folder.presence is not :missing or stats[done] is none
+    }
+
+    invariant every done, folder in scan.folders {
+      folder.presence is not :present or any read_folder(_, read_layer, from) returned entries {
+        read_layer == done and from == paths[done] and has_all(scan.fragments, entries)
+      }
+    }
+
     presence = presence_of(stats, layer)
     scan.folders.push(Folder { path: system.raw_name_bytes(path.display()), presence })
-    if presence is not :present { continue }
-
-    for name in io.list_names(path) { scan.fragments.push(read_entry(stats, layer, path, name)) }
+    if presence is :present { scan.fragments.append(read_folder(stats, layer, path)) }
   }
 
   scan
 }
 
+spec fn has_all(fragments: [Fragment], entries: [Fragment]) -> Bool {
+  every entry in entries {
+    any it in fragments { identical(it, entry) }
+  }
+}
+
+fn read_folder(stats: [system.Stat?], layer: Size, path: Path) -> List<Fragment> {
+  // There's one fragment for each name in the listing.
+  claim if succeeds {
+    any io.list_names(listed) returned names {
+      listed == path and result.size == names.size and every at, name in names {
+        result[at].layer == layer and result[at].name == system.raw_name_bytes(name)
+      }
+    }
+  }
+
+  io.list_names(path).map(name => read_entry(stats, layer, path, name))
+}
+
 // A folder that's given twice, perhaps through a link, counts only at its highest priority.
 fn presence_of(stats: [system.Stat?], layer: Size) -> Presence {
+  require layer < stats.size
+  claim (result is :missing) == (stats[layer] is none)
+  claim if result is :same_as(other) {
+    other > layer
+      and stats[other] is some(top)
+      and stats[layer] is some(own)
+      and top.is_same_file(own)
+  }
+
   stat = stats[layer] else return :missing
   if layer_of(stats, stat) is some(top) and top > layer { :same_as(top) } else { :present }
 }
@@ -37,6 +104,15 @@ fn layer_of(stats: [system.Stat?], folder: system.Stat) -> Size? {
 }
 
 fn read_entry(stats: [system.Stat?], layer: Size, folder: Path, name: Str) -> Fragment {
+  claim result.layer == layer and result.name == system.raw_name_bytes(name)
+
+  // A file has what was read from it, and an entry that couldn't be read says so.
+  claim if result.kind is :file {
+    last read_to_nul returned bytes and identical(result.document.value, document.parse(bytes))
+  }
+
+  claim if kind_at failed _ or read_document failed _ { result.kind is :unreadable(_) }
+
   // The loader follows a link wherever it leads, so the survey has to as well.
   inside: Path = "{folder}/{name}"
   path = inside.any_links()
@@ -106,13 +182,33 @@ fn folder_part(path: [u8]) -> [u8] {
 
 fn path_of(bytes: [u8]) -> Path { system.any_path(system.decode_file_name(bytes)) }
 
-// Stops at a NUL byte, so that a firmware image or a core dump in the folder isn't read whole.
 fn read_document(path: Path) -> Document {
-  var reader = file_details.open_regular_file(path).into_reader(), contents = List<u8>()
-  while reader.next() is some(chunk) {
-    contents.extend(chunk)
-    if chunk.has(0) { break }
+  document.parse(read_to_nul(file_details.open_regular_file(path)))
+}
+
+// Stops at a NUL byte, so that a firmware image or a core dump in the folder isn't read whole.
+fn read_to_nul(take file: io.File) -> List<u8> {
+  // If the file doesn't change meanwhile, it's read to its end or past a NUL.
+  claim never uses files except [files.read]
+  claim every contents: List<u8> {
+    if succeeds and io.holds(old file.name, contents) {
+      result.is_prefix_of(contents) and (result == contents or result.has(0))
+    }
   }
 
-  document.parse(contents)
+  var reader = file.into_reader(), bytes = List<u8>()
+  while reader.fill(1) > 0 {
+    invariant reader.name == old file.name and reader.end == system.no_limit
+    invariant every contents: List<u8> {
+      if io.holds(old file.name, contents) {
+        reader.position() <= contents.size and bytes == contents[..reader.position()]
+      }
+    }
+
+    bytes.extend(reader.buffered())
+    if reader.buffered().has(0) { break }
+    reader.skip(reader.buffered().size)
+  }
+
+  bytes
 }
