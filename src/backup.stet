@@ -62,8 +62,8 @@ fn words_of_original(name: [u8]) -> List<Name>? {
 // Counts the words of a date such as 20270109 or 2027-01-09 at the start, with any time after it.
 fn date_size(words: [Name]) -> Size? {
   size = words.find_where(word => not is_number(word)) else words.size
-  digits = words[..size].sum(word => word.size)
-  if digits >= 8 { size } else { none }
+  digits = words[..size].flat_map(word => word)
+  if digits.size >= 8 { size } else { none }
 }
 
 // Returns the positions of the fragments that look like backups, whether they load or not.

@@ -32,3 +32,10 @@ pub data Fragment {
 pub type Presence = present | missing | same_as(layer: Size)
 
 pub data Folder { path: List<u8>, presence: Presence = :present }
+
+// Every layer that's mentioned is one of the folders.
+pub spec fn fit_together(folders: [Folder], fragments: [Fragment]) -> Bool {
+  (every it in fragments { it.layer < folders.size }) and every folder in folders {
+    if folder.presence is :same_as(layer) { layer < folders.size }
+  }
+}

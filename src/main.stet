@@ -1,6 +1,8 @@
 // fragments [OPTIONS] FOLDER...
 //
 // Surveys layered configuration folders, and prints what their loader would make of them.
+must only panic explicitly
+
 import cli
 import io
 import system

@@ -4,9 +4,9 @@ import ./advice { Advice }
 import ./backup
 import ./document { Key }
 import ./fragment { Folder, Kind }
-import ./rename { Change, Rename }
+import ./rename { Change, Rename, is_sound }
 import ./show
-import ./survey { Survey, is_all_read, is_neglected }
+import ./survey { Survey, is_all_read, is_neglected, is_unmet }
 import ./warnings { Warning }
 
 pub type Report {
@@ -15,11 +15,14 @@ pub type Report {
   warnings: List<Warning>,
   pub readonly advice: List<Advice>,
 }
+  claim fragment.fit_together(@folders, @survey.fragments)
+  claim every warning in @warnings { warnings.is_founded(@survey, warning) }
   // The advice is about this survey, and it's right.
   claim every it in @advice { advice.is_right(@survey, it.at, it.remedy) }
   claim advice.has_no_repeats(@advice)
 
 pub fn Report.new(take folders: List<Folder>, take survey: Survey, suggests_all: Bool) -> Report {
+  proved require fragment.fit_together(folders, survey.fragments)
   claim identical(result.survey, old survey) and identical(result.folders, old folders)
   claim every at, _ in result.survey.fragments {
     if suggests_all and is_neglected(result.survey, at) { advice.covers(result.advice, at) }
@@ -57,6 +60,8 @@ fn columns(rows: [List<Text>], alignments: [unicode.Align] = []) -> List<Text> {
 }
 
 fn Report.path_in(self, layer: Size, name: [u8]) -> Text {
+  proved require layer < @folders.size
+
   folder = @folders[layer].path
   show.name(
     if folder.ends_with("/") { concat([folder, name]) } else { concat([folder, "/", name]) }
@@ -64,11 +69,11 @@ fn Report.path_in(self, layer: Size, name: [u8]) -> Text {
 }
 
 fn Report.path(self, at: Size) -> Text {
+  proved require at < @survey.fragments.size
+
   it = @survey.fragments[at]
   @path_in(it.layer, it.name)
 }
-
-fn Report.paths(self, positions: [Size]) -> Text { positions.map(at => @path(at)).join(", ") }
 
 fn Report.folder_lines(self) -> List<Text> {
   @folders.map(folder => {
@@ -95,11 +100,15 @@ fn Report.loaded_rows(self) -> List<List<Text>> {
 
 // Says what becomes of the settings in a loaded fragment.
 fn Report.outcome(self, at: Size) -> Text {
+  proved require at < @survey.fragments.size
+
   count = @survey.fragments[at].document.settings.size
   unmet = @survey.unmet_keys(at).size
   if count == 0 { return "sets nothing" }
   if unmet == 0 { return "in effect" }
-  "{if unmet < count { "partly " } else { "" }}overridden by {@paths(@survey.rivals(at))}"
+
+  rivals = @survey.rivals(at).map(rival => @path(rival)).join(", ")
+  "{if unmet < count { "partly " } else { "" }}overridden by {rivals}"
 }
 
 fn Report.skipped_rows(self) -> List<List<Text>> {
@@ -174,22 +183,36 @@ fn Report.settings_title(self) -> Text {
 
 // Shows a fragment's value for a key, and where that's written.
 fn Report.assignment(self, at: Size, key: Key) -> Text {
+  proved require at < @survey.fragments.size and @survey.fragments[at].document.settings.has(key)
+
   it = @survey.fragments[at].document.settings[key]
   "{show.value(it.value)}  ({@path(at)}:{it.line})"
 }
 
 fn Report.final_line(self, key: Key) -> Text {
+  proved require @survey.finals.has(key)
+
   "{show.name(key)} = {@assignment(@survey.finals[key].source, key)}"
 }
 
-fn Report.setting_lines(self) -> List<Text> {
-  claim every key, _ in @survey.finals { result.has(@final_line(key)) }
+// Finds, for each key, the loaded fragments that give it another value than its final one.
+fn Report.overridden(self) -> Map<Key, List<Size>> {
+  claim every key, losers in result {
+    every at in losers { @survey.order.has(at) and is_unmet(@survey, at, key) }
+  }
 
   var overridden = Map<Key, List<Size>>()
   for at in reverse @survey.order {
     for key in @survey.unmet_keys(at) { overridden.get_or_insert(key, []).push(at) }
   }
 
+  overridden
+}
+
+fn Report.setting_lines(self) -> List<Text> {
+  claim every key, _ in @survey.finals { result.has(@final_line(key)) }
+
+  overridden = @overridden()
   keys = @survey.finals.keys().sorted()
   var lines = List<Text>()
   for index, key in keys {
@@ -204,6 +227,8 @@ fn Report.setting_lines(self) -> List<Text> {
 }
 
 fn Report.warning_line(self, warning: Warning) -> Text {
+  proved require warnings.is_founded(@survey, warning)
+
   match warning {
     :loaded_backup(at) => {
       keys = @survey.fragments[at].document.settings.keys()
@@ -246,6 +271,8 @@ fn Report.suggestion_lines(self) -> List<Text> {
 }
 
 fn Report.advice_lines(self, it: Advice) -> List<Text> {
+  proved require advice.is_right(@survey, it.at, it.remedy)
+
   refusal = match it.remedy {
     :rename(rename) => return @rename_lines(it.at, rename)
     :is_linked(by) => "the link {@path(by)} depends on its name"
@@ -257,6 +284,8 @@ fn Report.advice_lines(self, it: Advice) -> List<Text> {
 }
 
 fn Report.rename_lines(self, at: Size, rename: Rename) -> List<Text> {
+  proved require is_sound(@survey, at, rename)
+
   // The command is for the name that was previewed, in the same folder. Each change has its line.
   claim result.first() == @command(at, rename.name)
   claim every change in rename.changes { result.has(change_line(change)) }
@@ -272,6 +301,8 @@ fn Report.rename_lines(self, at: Size, rename: Rename) -> List<Text> {
 }
 
 fn Report.command(self, at: Size, name: [u8]) -> Text {
+  proved require at < @survey.fragments.size
+
   "mv -i -- {@path(at)} {@path_in(@survey.fragments[at].layer, name)}"
 }
 

@@ -17,6 +17,8 @@ pub fn read_folders(paths: [Path]) -> Scan {
     io.list_names never failed and result.folders.size == paths.size
   }
 
+  claim if succeeds { fragment.fit_together(result.folders, result.fragments) }
+
   // Each folder that's present was read, and none of its entries is left out.
   claim if succeeds {
     every layer, folder in result.folders {
@@ -47,6 +49,11 @@ pub fn read_folders(paths: [Path]) -> Scan {
   var scan = Scan { folders: [], fragments: [] }
   for layer, path in paths {
     invariant scan.folders.size == layer
+    invariant every it in scan.fragments { it.layer < layer }
+    invariant every folder in scan.folders {
+      if folder.presence is :same_as(other) { other < paths.size }
+    }
+
     invariant every done, folder in scan.folders {
       folder.presence is not :missing or stats[done] is none
     }

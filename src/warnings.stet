@@ -8,6 +8,16 @@ pub type Warning =
   | bad_lines(at: Size)
   | cut_at_nul(at: Size)
 
+// The warning is about fragments that load, and a bad line or a NUL that it tells of is there.
+pub spec fn is_founded(survey: Survey, warning: Warning) -> Bool {
+  match warning {
+    :loaded_backup(at) => survey.order.has(at)
+    :misleading_numbers(earlier, later) => survey.order.has(earlier) and survey.order.has(later)
+    :bad_lines(at) => survey.order.has(at) and survey.fragments[at].document.bad_lines.size > 0
+    :cut_at_nul(at) => survey.order.has(at) and survey.fragments[at].document.is_cut_at_nul
+  }
+}
+
 // Compares two runs of digits as numbers, however long they are.
 fn is_greater(a: [u8], b: [u8]) -> Bool {
   (left, right) = (a[a.skip(0, "0")..], b[b.skip(0, "0")..])
@@ -15,6 +25,8 @@ fn is_greater(a: [u8], b: [u8]) -> Bool {
 }
 
 pub fn find_all(survey: Survey, backups: Set<Size>) -> List<Warning> {
+  claim every warning in result { is_founded(survey, warning) }
+
   var found = List<Warning>()
   for index, at in survey.order {
     it = survey.fragments[at]
