@@ -50,6 +50,24 @@ fn main() -> u8 {
     }
   }
 
+  // That report is by the rules on the command line.
+  claim before Report.text(it) {
+    any cli.read<Options>(_, _, _, _, _) returned options {
+      identical(it.survey.rules, options.rules())
+    }
+  }
+
+  // It only gives another code for a reason.
+  claim if result >= 2 {
+    cli.read<Options> failed _
+      or scan.read_folders failed _
+      or io.write_stdout failed _
+      or (any scan.read_folders(_) returned found {
+        every folder in found.folders { folder.presence is :missing }
+      })
+      or any Report.text(it) returned _ { not survey.is_all_read(it.survey) }
+  }
+
   options = cli.read<Options>("fragments") catch e { return cli.report(e) }
   found = scan.read_folders(options.folders.map(folder => folder.path())) catch e {
     return io.report(exit_trouble, "fragments: {e}")

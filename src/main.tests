@@ -121,6 +121,18 @@ test "an unreadable fragment makes the settings uncertain, if the loader opens i
   })
 }
 
+test "the report says why a folder counts once, and why a fix gets no name" with scenarios {
+  rival = "z".repeat(250) + ".conf"
+  with_files([("vessel/a.conf", "x=1"), ("vessel/{rival}", "x=2")], () => {
+    file_details.make_symlink("vessel", "factory")
+    expect section("Folders") == ["factory (the same folder as vessel, below)", "vessel"]
+    expect section("Suggested") == [
+      "vessel/a.conf doesn't take effect, but no rename is suggested: "
+        + "no name that's short enough was found",
+    ]
+  })
+}
+
 test "a mistake on the command line gives no report" with scenarios {
   with_files([("etc/a.conf", "")], () => {
     expect run_command("nowhere")

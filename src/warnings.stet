@@ -27,6 +27,11 @@ fn is_greater(a: [u8], b: [u8]) -> Bool {
 pub fn find_all(survey: Survey, backups: Set<Size>) -> List<Warning> {
   claim every warning in result { is_founded(survey, warning) }
 
+  // No backup loads without a warning.
+  claim every at in survey.order {
+    if backups.has(at) { result.has(:loaded_backup(at)) }
+  }
+
   var found = List<Warning>()
   for index, at in survey.order {
     it = survey.fragments[at]
