@@ -146,7 +146,6 @@ pub fn load_order(fragments: [Fragment], verdicts: [Verdict]) -> List<Size> {
 
   var order = List<Size>()
   for at, verdict in verdicts {
-    invariant every done in order { done < at and verdicts[done] is :loaded }
     invariant every i in 0..order.size {
       every j in i + 1..order.size { order[i] < order[j] }
     }

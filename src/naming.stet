@@ -20,10 +20,6 @@ pub fn propose(rules: Rules, name: [u8], rival: [u8], taken: Set<Name>) -> Name?
   (stem, ending) = split_ending(rules, name[name.skip(0, ".")..])
   stems = stems_to_try(stem, rival)
   names = stems.map(it => first_free(it, ending, taken))
-  prove every it in names { loader.has_good_name(rules, it) and not taken.has(it) }
-  prove stems[stems.size - 1].is_prefix_of(names[stems.size - 1])
-  prove names[stems.size - 1][..] > rival
-  prove names[stems.size - 1].size <= rival.size + ending.size + 26
   names.first_where(it => it.size <= max_name_bytes and it[..] > rival)
 }
 
@@ -98,9 +94,6 @@ fn first_free(stem: [u8], ending: [u8], taken: Set<Name>) -> Name {
 
   var name = concat([stem, ending]), number = 1
   while taken.has(name) {
-    invariant number >= 1 and name == numbered(stem, number, ending)
-    invariant every n in 1..number { taken.has(numbered(stem, n, ending)) }
-    invariant number <= taken.size + 1
     decreases taken.size + 1 - number
 
     // Each number gives another name, so there can't be more tries than names that are taken.

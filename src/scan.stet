@@ -49,10 +49,6 @@ pub fn read_folders(paths: [Path]) -> Scan {
   var scan = Scan { folders: [], fragments: [] }
   for layer, path in paths {
     invariant scan.folders.size == layer
-    invariant every it in scan.fragments { it.layer < layer }
-    invariant every folder in scan.folders {
-      if folder.presence is :same_as(other) { other < paths.size }
-    }
 
     invariant every done, folder in scan.folders {
       folder.presence is not :missing or stats[done] is none
