@@ -80,11 +80,12 @@ test "whichever call fails, the scan is right or says that it isn't" {
   Fs.files["factory/a.conf"] = "x=1".bytes
   Fs.files["vessel/b.conf"] = "x=2".bytes
   file_details.make_symlink("../factory/a.conf", "vessel/c.conf")
+  file_details.make_symlink("gone.conf", "vessel/d.conf")
   expected = read_folders(["factory", "vessel"])
 
-  Fs.failing_calls = [each(0..40)]
+  Fs.failing_calls = [each(0..60)]
   scan = read_folders(["factory", "vessel"]) catch io.Error { reason: :other, .. } { return }
-  expect scan.folders == expected.folders and scan.fragments.size == 3
+  expect scan.folders == expected.folders and scan.fragments.size == 4
   for at, it in scan.fragments {
     expect it == expected.fragments[at] or it.kind is :unreadable(_)
   }

@@ -37,6 +37,7 @@ expect_text out 'disabled by vessel/10-null.conf, a link to /dev/null'
 expect_text out 'hidden by its namesake vessel/20-dangling.conf, a broken link'
 expect_text out 'hidden by its namesake vessel/30-loop.conf, a broken link'
 expect_text out 'hidden by its namesake vessel/40-pipe.conf, a pipe, a socket or a device'
+grep -q '^  vessel/60-zero.conf  *a pipe, a socket or a device$' out
 expect_text out 'outside = yes  (vessel/50-outside.conf:1)'
 expect_text out "\$'vessel/70-\\xff\\x1b.conf'  sets nothing"
 
@@ -45,6 +46,15 @@ for folder in ./vessel vessel/. vessel/../vessel "$PWD/./vessel"; do
   expect_exit 0 "$PROGRAM" "$folder"
   expect_text out 'outside = yes'
 done
+
+# Linux follows up to 40 links, so renaming this fix would break the one that starts the chain.
+mkdir chain hops
+echo 'x = 1' > chain/fix.txt
+ln -s ../chain/fix.txt hops/1
+for hop in $(seq 2 39); do ln -s "$((hop - 1))" "hops/$hop"; done
+ln -s ../hops/39 chain/link.bak
+expect_exit 1 "$PROGRAM" chain
+expect_text out 'the link chain/link.bak depends on its name'
 
 expect_exit 2 "$PROGRAM" missing
 expect_text err 'none of these folders exists'
