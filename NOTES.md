@@ -49,7 +49,7 @@
 - A rename stays in its folder, and sorts after the fragments that win over it. Its name isn't used
   in any folder, pointed to by a link there, or given in another suggestion.
 - None is suggested for a fragment that a link in these folders depends on. Links from other
-  folders can't be seen.
+  folders can't be seen, and nor can the rest of a chain that enters a folder that's denied.
 - Each is worked out as if it were the only one, so survey again after making one.
 
 **Output**
