@@ -28,6 +28,10 @@ pub fn Report.new(take folders: List<Folder>, take survey: Survey, suggests_all:
     if suggests_all and is_neglected(result.survey, at) { advice.covers(result.advice, at) }
   }
 
+  claim every at in result.survey.order {
+    if backup.find_all(result.survey).has(at) { result.warnings.has(:loaded_backup(at)) }
+  }
+
   backups = backup.find_all(survey)
   Report {
     folders,
