@@ -133,6 +133,15 @@ test "the report says why a folder counts once, and why a fix gets no name" with
   })
 }
 
+test "the defaults aren't taken for fixes when their folder is given twice" with scenarios {
+  with_files([("factory/10-a.conf", "x=1"), ("vessel/20-a.conf", "x=2")], () => {
+    file_details.make_symlink("factory", "lib")
+    expect section("Suggested", "lib factory vessel")
+      == ["(--all adds 1 more, for what looks like defaults, backups or prose)"]
+    expect run_command("lib factory vessel").exit_code == 0
+  })
+}
+
 test "a mistake on the command line gives no report" with scenarios {
   with_files([("etc/a.conf", "")], () => {
     expect run_command("nowhere")
