@@ -59,6 +59,19 @@ pub spec fn covers(advice: [Advice], at: Size) -> Bool {
   any it in advice { it.at == at }
 }
 
+// A namesake masks the fragment, or it loads and only loses to higher folders.
+pub spec fn is_replaced_from_above(survey: Survey, at: Size) -> Bool {
+  at < survey.fragments.size and match survey.verdicts[at] {
+    :disabled(_) | :hidden(_) => true
+    :loaded => every key, final in survey.finals {
+      if is_unmet(survey, at, key) {
+        survey.fragments[final.source].layer > survey.fragments[at].layer
+      }
+    }
+    else => false
+  }
+}
+
 // It's above the first folder, and has no more lines that make no sense than it has settings.
 spec fn is_plainly_a_fix(it: Fragment) -> Bool {
   it.layer > 0 and it.document.bad_lines.size <= it.document.settings.size

@@ -33,6 +33,13 @@ pub type Presence = present | missing | same_as(layer: Size)
 
 pub data Folder { path: List<u8>, presence: Presence = :present }
 
+// The first folder has the defaults. One that's given again further on doesn't count here.
+pub spec fn is_first_folder(folders: [Folder], layer: Size) -> Bool {
+  layer < folders.size
+    and folders[layer].presence is not :same_as(_)
+    and every lower in folders[..layer] { lower.presence is :same_as(_) }
+}
+
 // Every layer that's mentioned is one of the folders.
 pub spec fn fit_together(folders: [Folder], fragments: [Fragment]) -> Bool {
   (every it in fragments { it.layer < folders.size }) and every folder in folders {

@@ -32,6 +32,14 @@ pub fn Report.new(take folders: List<Folder>, take survey: Survey, suggests_all:
     if backup.find_all(result.survey).has(at) { result.warnings.has(:loaded_backup(at)) }
   }
 
+  // Unless it's asked to, it never suggests reviving a default that a higher folder has replaced.
+  claim every it in result.advice {
+    if not suggests_all
+        and fragment.is_first_folder(result.folders, result.survey.fragments[it.at].layer) {
+      not advice.is_replaced_from_above(result.survey, it.at)
+    }
+  }
+
   backups = backup.find_all(survey)
   Report {
     folders,

@@ -221,9 +221,19 @@ class Loader:
         return not path.startswith(b"factory/") or any(it.startswith(b"factory/") for it in rivals)
 
 
-def survey(options):
+def with_repeats(rng):
+    """Returns the folders with some given early as well, which should make no difference."""
+    folders = list(FOLDERS)
+    for _ in range(rng.randrange(1, 4)):
+        folder = rng.choice(FOLDERS)
+        spelling = rng.choice([folder, b"./" + folder + b"/", b"link-to-" + folder])
+        folders.insert(rng.randint(0, folders.index(folder)), spelling)
+    return folders
+
+
+def survey(arguments):
     """Returns the exit code, and the lines under the first word of each title."""
-    command = [os.environ["PROGRAM"], *options, *FOLDERS]
+    command = [os.environ["PROGRAM"], *arguments]
     run = subprocess.run(command, capture_output=True, text=True)
     assert run.returncode in (0, 1) and not run.stderr, run
     seen.update(phrase for phrase in PHRASES if phrase in run.stdout)
@@ -301,9 +311,9 @@ def cells(pattern, lines):
     return [re.fullmatch(pattern, line).groups() for line in lines]
 
 
-def check(rules, for_all):
+def check(rules, for_all, folders=FOLDERS):
     loader = Loader(rules)
-    exit_code, report = survey(rules.options + ["--all"] * for_all)
+    exit_code, report = survey(rules.options + ["--all"] * for_all + folders)
     expect_equal(cells(rf" *(\d+)  {WORD}  +(.*)", report["Loaded"]),
                  [(str(number), quote(path), loader.outcome(path))
                   for number, path in enumerate(loader.order, 1)])
@@ -315,6 +325,9 @@ def check(rules, for_all):
     expect_equal(exit_code, 1 if has_advice or report["Warnings"] else 0)
 
 
+for folder in FOLDERS:
+    os.symlink(folder, b"link-to-" + folder)
+
 seen = Counter()
 for seed in range(400):
     rng = random.Random(seed)
@@ -323,6 +336,7 @@ for seed in range(400):
         check(DEFAULT_RULES, for_all=True)
         check(DEFAULT_RULES, for_all=False)
         check(rng.choice(OTHER_RULES), for_all=rng.random() < 0.5)
+        check(DEFAULT_RULES, for_all=False, folders=with_repeats(rng))
     except Exception:
         print(f"The folders of seed {seed} gave a wrong report.")
         raise
