@@ -72,9 +72,13 @@ pub spec fn is_replaced_from_above(survey: Survey, at: Size) -> Bool {
   }
 }
 
+spec fn is_replaced_default(survey: Survey, at: Size, first_layer: Size) -> Bool {
+  is_replaced_from_above(survey, at) and survey.fragments[at].layer == first_layer
+}
+
 // It's above the first folder, and has no more lines that make no sense than it has settings.
-spec fn is_plainly_a_fix(it: Fragment) -> Bool {
-  it.layer > 0 and it.document.bad_lines.size <= it.document.settings.size
+spec fn is_plainly_a_fix(it: Fragment, first_layer: Size) -> Bool {
+  it.layer > first_layer and it.document.bad_lines.size <= it.document.settings.size
 }
 
 spec fn has_every_name(taken: Set<Name>, fragments: [Fragment]) -> Bool {
@@ -84,14 +88,15 @@ spec fn has_every_name(taken: Set<Name>, fragments: [Fragment]) -> Bool {
 }
 
 // Whether a fragment that doesn't take effect was probably meant to.
-fn is_likely_fix(survey: Survey, at: Size) -> Bool {
+fn is_likely_fix(survey: Survey, at: Size, first_layer: Size) -> Bool {
   it = survey.fragments[at]
   match survey.verdicts[at] {
     // A README may well have a line or two that reads as a setting.
     :wrong_ending | :dotfile => it.document.bad_lines.size <= it.document.settings.size
     // The first folder has the defaults, which are there for higher folders to replace.
-    :disabled(_) | :hidden(_) => it.layer > 0
-    :loaded => it.layer > 0 or survey.rivals(at).any(rival => survey.fragments[rival].layer == 0)
+    :disabled(_) | :hidden(_) => it.layer > first_layer
+    :loaded => it.layer > first_layer
+      or survey.rivals(at).any(rival => survey.fragments[rival].layer == first_layer)
     :not_loadable => false
   }
 }
@@ -140,7 +145,12 @@ fn names_in_use(fragments: [Fragment]) -> Set<Name> {
 }
 
 // With `for_all`, this also covers backups, replaced defaults and files that are mostly prose.
-pub fn suggest(survey: Survey, backups: Set<Size>, for_all: Bool) -> List<Advice> {
+pub fn suggest(
+  survey: Survey,
+  first_layer: Size,
+  backups: Set<Size>,
+  for_all: Bool,
+) -> List<Advice> {
   claim never panics
   claim terminates
   claim every it in result { is_right(survey, it.at, it.remedy) }
@@ -148,9 +158,15 @@ pub fn suggest(survey: Survey, backups: Set<Size>, for_all: Bool) -> List<Advice
 
   // No neglected fix is passed over.
   claim every at, it in survey.fragments {
-    if is_neglected(survey, at) and (for_all or (is_plainly_a_fix(it) and not backups.has(at))) {
+    if is_neglected(survey, at)
+        and (for_all or (is_plainly_a_fix(it, first_layer) and not backups.has(at))) {
       covers(result, at)
     }
+  }
+
+  // A replaced default isn't taken for a fix.
+  claim every it in result {
+    for_all or not is_replaced_default(survey, it.at, first_layer)
   }
 
   var taken = names_in_use(survey.fragments), found = List<Advice>()
@@ -162,15 +178,19 @@ pub fn suggest(survey: Survey, backups: Set<Size>, for_all: Bool) -> List<Advice
     }
 
     invariant has_no_repeats(found)
+    invariant every it in found {
+      for_all or not is_replaced_default(survey, it.at, first_layer)
+    }
+
     invariant every done, it in survey.fragments[..at] {
       if is_neglected(survey, done)
-          and (for_all or (is_plainly_a_fix(it) and not backups.has(done))) {
+          and (for_all or (is_plainly_a_fix(it, first_layer) and not backups.has(done))) {
         covers(found, done)
       }
     }
 
     if survey.unmet_keys(at).is_empty() { continue }
-    if not for_all and (backups.has(at) or not is_likely_fix(survey, at)) { continue }
+    if not for_all and (backups.has(at) or not is_likely_fix(survey, at, first_layer)) { continue }
 
     remedy = remedy_for(survey, at, taken)
     if remedy is :rename(it) { taken.add(it.name) }  // So no two suggestions collide.

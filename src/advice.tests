@@ -4,7 +4,7 @@ import ./helpers { entry, file, survey_of }
 
 fn advice_on(take fragments: List<Fragment>, for_all: Bool = false) -> List<Text> {
   it = survey_of(fragments)
-  suggest(it, backup.find_all(it), for_all).map(advice => match advice.remedy {
+  suggest(it, 0, backup.find_all(it), for_all).map(advice => match advice.remedy {
     :rename(preview) => "{advice.at}: {preview.name.utf8_lossy()}"
     :is_linked(by) => "{advice.at}: is_linked({by})"
     :uncertain => "{advice.at}: uncertain"

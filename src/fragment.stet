@@ -40,6 +40,12 @@ pub spec fn is_first_folder(folders: [Folder], layer: Size) -> Bool {
     and every lower in folders[..layer] { lower.presence is :same_as(_) }
 }
 
+pub fn first_layer(folders: [Folder]) -> Size {
+  claim every layer, _ in folders { is_first_folder(folders, layer) == (layer == result) }
+
+  folders.find_where(folder => folder.presence is not :same_as(_)) else folders.size
+}
+
 // Every layer that's mentioned is one of the folders.
 pub spec fn fit_together(folders: [Folder], fragments: [Fragment]) -> Bool {
   (every it in fragments { it.layer < folders.size }) and every folder in folders {

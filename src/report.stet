@@ -44,7 +44,7 @@ pub fn Report.new(take folders: List<Folder>, take survey: Survey, suggests_all:
   Report {
     folders,
     warnings: warnings.find_all(survey, backups),
-    advice: advice.suggest(survey, backups, suggests_all),
+    advice: advice.suggest(survey, fragment.first_layer(folders), backups, suggests_all),
     survey,
   }
 }
