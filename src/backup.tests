@@ -37,6 +37,16 @@ test "a date, or a marker in front of any other name, counts only beside the ori
   expect not is_backup("old-imu.conf")
 }
 
+test "a dated copy is found, whatever its original is called" {
+  (original, dated) = each(
+    ("50-gps2.conf", "50-gps2-20270109.conf"),
+    ("50-gps.conf", "20270109-50-gps.conf"),
+    ("50-gps.conf", "50-gps-2027-01-09T1200.conf"),
+    ("backup-gyro.conf", "backup-gyro-20270109.conf"),
+  )
+  expect find_all(survey_of([entry(0, original), entry(0, dated)])).keys() == [1]
+}
+
 test "these don't look like backups" {
   expect not is_backup(
     each(
