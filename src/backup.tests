@@ -47,6 +47,22 @@ test "a dated copy is found, whatever its original is called" {
   expect find_all(survey_of([entry(0, original), entry(0, dated)])).keys() == [1]
 }
 
+test "a date makes a copy of any name, wherever it's put" {
+  parts = [each("50", "backup", "a"), each("gps", "gps2", "2", "t", "z-axis"), "conf"]
+  date = each(
+    "20270109",
+    "2027-01-09",
+    "09.01.2027",
+    "2027-01-09_1200",
+    "20270109T120000Z",
+    "2027-01-09T12:00:00+01:00",
+  )
+  at = each(0..=parts.size)
+  dated = (parts[..at] + [date] + parts[at..]).join(each("-", "."))
+  fragments = [entry(0, "{parts[0]}-{parts[1]}.conf"), entry(0, dated)]
+  expect find_all(survey_of(fragments)).has(1)
+}
+
 test "these don't look like backups" {
   expect not is_backup(
     each(
