@@ -47,23 +47,29 @@ fn ends_in_marker(rules: Rules, words: [Name]) -> Bool {
   last is some(word) and is_marker(word)
 }
 
-// Returns what the words of a name would be without a date in it, or without a marker in front.
-fn words_of_original(name: [u8]) -> List<Name>? {
+// Lists what the words of a name could be without a date in it, or without a marker in front. A
+// number beside a date may be part of it, or part of the original, as in 50-gps2-20270109.conf.
+fn possible_originals(name: [u8]) -> List<List<Name>> {
   words = words_of(name)
-  if words is [first, ..] and is_marker(first) { return copy words[1..] }
-  for at in 1..words.size {
-    size = date_size(words[at..]) else continue
-    return words[..at] + words[at + size..]
+  var found = List<List<Name>>()
+  if words is [first, ..] and is_marker(first) { found.push(copy words[1..]) }
+  for from, _ in words {
+    for to in from + 1..=words.size {
+      if not may_be_in_date(words[to - 1]) { break }
+      if is_date(words[from..to]) { found.push(words[..from] + words[to..]) }
+    }
   }
 
-  none
+  found
 }
 
-// Counts the words of a date such as 20270109 or 2027-01-09 at the start, with any time after it.
-fn date_size(words: [Name]) -> Size? {
+// The letters are those in a time such as 20270109T1200Z.
+fn may_be_in_date(word: [u8]) -> Bool { is_number(word) or word == "t".bytes or word == "z".bytes }
+
+// Eight digits make a date, in any order and with anything between them. A time may follow.
+fn is_date(words: [Name]) -> Bool {
   size = words.find_where(word => not is_number(word)) else words.size
-  digits = words[..size].flat_map(word => word)
-  if digits.size >= 8 { size } else { none }
+  words[..size].flat_map(word => word).size >= 8
 }
 
 // Returns the positions of the fragments that look like backups, whether they load or not.
@@ -71,7 +77,7 @@ pub fn find_all(survey: Survey) -> Set<Size> {
   originals = Set.of(survey.fragments.map(it => words_of(it.name)))
   var backups = Set<Size>()
   for at, it in survey.fragments {
-    has_original = words_of_original(it.name) is some(words) and originals.has(words)
+    has_original = possible_originals(it.name).any(words => originals.has(words))
     if has_original or is_marked(survey.rules, it.name) { backups.add(at) }
   }
 
