@@ -52,6 +52,11 @@ test "defaults, backups and prose get a name only on request" {
   expect advice_on(fragments, for_all: true).size == 1
 }
 
+test "a backup with a wrong ending isn't brought back to life" {
+  name = each("50-a.conf.bak.txt", "50-a.old.conf.txt", "50-a.old.cfg", "50-a (2).conf (x)")
+  expect advice_on([file(1, name, "x=1"), file(1, "50-a.conf", "x=2")]) == []
+}
+
 test "two fixes never get the same name" {
   expect advice_on([file(0, "a.txt", "x=1"), file(1, "a.cfg", "y=1")])
     == ["0: a.conf", "1: a-2.conf"]
