@@ -30,6 +30,23 @@ test "a marker counts before any extension, if the loader accepts them all" {
   expect find_all(Survey(rules, fragments)).keys() == [0]
 }
 
+test "a backup stays one whatever is added after its name, and under any rules" {
+  name = each(
+    "50-a.old",
+    "50-a.old.conf",
+    "50-a.conf.BAK2",
+    "50-a.orig-2027-01-09.conf",
+    "50-a (2).conf",
+    "50-a.conf~",
+    "50-a.conf.save",
+    "50-a.conf.dpkg-dist",
+    "Copy of a.conf",
+  )
+  added = each("", ".conf", ".txt", ".conf.txt", ".1", ".disabled", ".conf (port)")
+  rules = Rules { endings: [copy each(".conf", ".txt", ".old", "").bytes] }
+  expect find_all(Survey(rules, [entry(0, name + added)])).has(0)
+}
+
 test "a date, or a marker in front of any other name, counts only beside the original" {
   expect is_backup(each("50-gnss-20270109.conf", "50-gnss.conf.2027-01-09_1200"))
   expect not is_backup("50-imu-20270109.conf")

@@ -188,9 +188,7 @@ class Loader:
                     yield f"    overrides {assignment(path, key)}"
 
     def is_backup(self, path):
-        # A marker counts only before the ending, and to a loader of .txt files, .conf isn't one.
-        is_ending = self.rules.endings != [b".txt"]
-        return path.endswith(b"~") or (path.endswith(b".old.conf") and is_ending)
+        return path.endswith((b"~", b".old.conf"))
 
     def warning_lines(self):
         for path, following in zip(self.order, [*self.order[1:], b""]):
