@@ -37,9 +37,11 @@
 
 **Warnings**
 - A name looks like a backup if it ends in a word such as bak, old, orig or copy (before any numbers
-  and the ending), has `~`, `(2)`, `.save` or `.dpkg-` in it, or starts with `#`, "Copy of" or such a
-  word and a number. So does another fragment's name with a date added, or such a word in front.
-  Under `--ending=`, a name's own extension counts as its ending.
+  and the ending), has such a word as one of its extensions, has `~`, `(2)`, `.save` or `.dpkg-` in
+  it, or starts with `#`, "Copy of" or such a word and a number. Under `--ending=`, a name's own
+  extension counts as its ending.
+- So does another fragment's name with such a word in front, or with a date added anywhere. Any eight
+  or more digits count as a date, with or without separators.
 - Two neighbors in the load order get a warning if the first starts with the greater number.
 
 **Suggested renames**

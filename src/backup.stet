@@ -21,13 +21,13 @@ fn words_of(name: [u8]) -> List<Name> {
     .map(run => run.lower_ascii())
 }
 
-// A marker counts only at an end of the name, so that 40-backup-gyro.conf isn't taken for a copy.
+// A marker counts only at an end of the name or as an extension, so that 40-backup-gyro.conf isn't
+// taken for a copy.
 fn is_marked(rules: Rules, name: [u8]) -> Bool {
   if name.has('~') or name.starts_with("#") { return true }
   if name.contains(".dpkg-") or name.contains(".save") { return true }
-  if name.cut_last('(').1 is some(rest) and rest.cut(')') is (digits, some(_)) {
-    if not digits.is_empty() and is_number(digits) { return true }
-  }
+  if name.split('(').list()[1..].any(starts_with_copy_number) { return true }
+  if name.split('.').list()[1..].any(is_marker_extension) { return true }
 
   words = words_of(name)
   if words is [first, second, ..] and is_marker(first) {
@@ -39,6 +39,15 @@ fn is_marked(rules: Rules, name: [u8]) -> Bool {
   // Where the loader accepts any ending, a name's own extension stands in for it.
   rules.endings.any(ending => ending.is_empty())
     and ends_in_marker(rules, words_of(name.cut_last('.').0))
+}
+
+fn starts_with_copy_number(after_bracket: [u8]) -> Bool {
+  after_bracket.cut(')') is (digits, some(_)) and not digits.is_empty() and is_number(digits)
+}
+
+fn is_marker_extension(extension: [u8]) -> Bool {
+  words = words_of(extension)
+  words is [first, ..] and is_marker(first) and words[1..].all(word => is_number(word))
 }
 
 fn ends_in_marker(rules: Rules, words: [Name]) -> Bool {

@@ -91,6 +91,7 @@ test "these don't look like backups" {
       "40-backup-gyro.conf",
       "50-fix.conf.txt",
       "50-gyro-backup.txt",
+      "50-imu.backup-gyro.conf",
       "50-imu (port).conf",
       ".conf",
       "50",
