@@ -57,6 +57,11 @@ test "a backup with a wrong ending isn't brought back to life" {
   expect advice_on([file(1, name, "x=1"), file(1, "50-a.conf", "x=2")]) == []
 }
 
+test "a firmware image isn't offered as a fix" {
+  image: List<u8> = [0x9c, 0x07, '=', 0xe1, 0, 0x41, '\n', 0xfe]
+  expect advice_on([file(1, "firmware.bin", image)]) == []
+}
+
 test "two fixes never get the same name" {
   expect advice_on([file(0, "a.txt", "x=1"), file(1, "a.cfg", "y=1")])
     == ["0: a.conf", "1: a-2.conf"]
