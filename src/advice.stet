@@ -1,5 +1,6 @@
 // Picks out the fixes that don't take effect, and suggests a name for each.
 import ./fragment { Fragment, Name, Place }
+import ./loader
 import ./naming
 import ./rename { Rename }
 import ./survey { Survey, is_neglected, is_unmet }
@@ -74,6 +75,13 @@ pub spec fn is_replaced_from_above(survey: Survey, at: Size) -> Bool {
 
 spec fn is_replaced_default(survey: Survey, at: Size, first_layer: Size) -> Bool {
   is_replaced_from_above(survey, at) and survey.fragments[at].layer == first_layer
+}
+
+// The loader ignores the file for its name, and it has a NUL byte, which text doesn't.
+pub spec fn is_ignored_data(survey: Survey, at: Size) -> Bool {
+  at < survey.fragments.size
+    and not loader.has_good_name(survey.rules, survey.fragments[at].name)
+    and survey.fragments[at].document.is_cut_at_nul
 }
 
 // It's above the first folder, and has no more lines that make no sense than it has settings.

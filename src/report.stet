@@ -40,6 +40,11 @@ pub fn Report.new(take folders: List<Folder>, take survey: Survey, suggests_all:
     }
   }
 
+  // Nor does it suggest that the loader should read binary data that it now ignores.
+  claim every it in result.advice {
+    suggests_all or not advice.is_ignored_data(result.survey, it.at)
+  }
+
   backups = backup.find_all(survey)
   Report {
     folders,
