@@ -46,8 +46,8 @@
 
 **Suggested renames**
 - A neglected fix is any fragment with a value that isn't final. Without `--all`, that leaves out
-  backups, badly named files in which most lines aren't settings, and fragments in the first folder
-  that lose only to higher folders.
+  backups, badly named files that have a NUL byte or more senseless lines than settings, and
+  fragments in the first folder that lose only to higher folders.
 - A rename stays in its folder, and sorts after the fragments that win over it. Its name isn't used
   in any folder, pointed to by a link there, or given in another suggestion.
 - None is suggested for a fragment that a link in these folders depends on. Links from other

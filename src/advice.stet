@@ -73,10 +73,6 @@ pub spec fn is_replaced_from_above(survey: Survey, at: Size) -> Bool {
   }
 }
 
-spec fn is_replaced_default(survey: Survey, at: Size, first_layer: Size) -> Bool {
-  is_replaced_from_above(survey, at) and survey.fragments[at].layer == first_layer
-}
-
 // The loader ignores the file for its name, and it has a NUL byte, which text doesn't.
 pub spec fn is_ignored_data(survey: Survey, at: Size) -> Bool {
   at < survey.fragments.size
@@ -84,9 +80,18 @@ pub spec fn is_ignored_data(survey: Survey, at: Size) -> Bool {
     and survey.fragments[at].document.is_cut_at_nul
 }
 
-// It's above the first folder, and has no more lines that make no sense than it has settings.
-spec fn is_plainly_a_fix(it: Fragment, first_layer: Size) -> Bool {
-  it.layer > first_layer and it.document.bad_lines.size <= it.document.settings.size
+spec fn is_plainly_no_fix(survey: Survey, at: Size, first_layer: Size) -> Bool {
+  is_ignored_data(survey, at)
+    or (is_replaced_from_above(survey, at) and survey.fragments[at].layer == first_layer)
+}
+
+// It's above the first folder, has no more lines that make no sense than it has settings, and isn't
+// binary data.
+spec fn is_plainly_a_fix(survey: Survey, at: Size, first_layer: Size) -> Bool {
+  at < survey.fragments.size
+    and survey.fragments[at].layer > first_layer
+    and survey.fragments[at].document.bad_lines.size <= survey.fragments[at].document.settings.size
+    and not is_ignored_data(survey, at)
 }
 
 spec fn has_every_name(taken: Set<Name>, fragments: [Fragment]) -> Bool {
@@ -99,8 +104,9 @@ spec fn has_every_name(taken: Set<Name>, fragments: [Fragment]) -> Bool {
 fn is_likely_fix(survey: Survey, at: Size, first_layer: Size) -> Bool {
   it = survey.fragments[at]
   match survey.verdicts[at] {
-    // A README may well have a line or two that reads as a setting.
-    :wrong_ending | :dotfile => it.document.bad_lines.size <= it.document.settings.size
+    // A README may well have a line or two that reads as a setting, and so may binary data.
+    :wrong_ending | :dotfile =>
+      it.document.bad_lines.size <= it.document.settings.size and not it.document.is_cut_at_nul
     // The first folder has the defaults, which are there for higher folders to replace.
     :disabled(_) | :hidden(_) => it.layer > first_layer
     :loaded => it.layer > first_layer
@@ -152,7 +158,7 @@ fn names_in_use(fragments: [Fragment]) -> Set<Name> {
   taken
 }
 
-// With `for_all`, this also covers backups, replaced defaults and files that are mostly prose.
+// With `for_all`, this also covers backups, replaced defaults, prose and binary data.
 pub fn suggest(
   survey: Survey,
   first_layer: Size,
@@ -165,17 +171,15 @@ pub fn suggest(
   claim has_no_repeats(result)
 
   // No neglected fix is passed over.
-  claim every at, it in survey.fragments {
+  claim every at, _ in survey.fragments {
     if is_neglected(survey, at)
-        and (for_all or (is_plainly_a_fix(it, first_layer) and not backups.has(at))) {
+        and (for_all or (is_plainly_a_fix(survey, at, first_layer) and not backups.has(at))) {
       covers(result, at)
     }
   }
 
-  // A replaced default isn't taken for a fix.
-  claim every it in result {
-    for_all or not is_replaced_default(survey, it.at, first_layer)
-  }
+  // Neither a replaced default nor binary data is taken for a fix.
+  claim every it in result { for_all or not is_plainly_no_fix(survey, it.at, first_layer) }
 
   var taken = names_in_use(survey.fragments), found = List<Advice>()
   for at, _ in survey.fragments {
@@ -186,13 +190,11 @@ pub fn suggest(
     }
 
     invariant has_no_repeats(found)
-    invariant every it in found {
-      for_all or not is_replaced_default(survey, it.at, first_layer)
-    }
+    invariant every it in found { for_all or not is_plainly_no_fix(survey, it.at, first_layer) }
 
-    invariant every done, it in survey.fragments[..at] {
+    invariant every done in 0..at {
       if is_neglected(survey, done)
-          and (for_all or (is_plainly_a_fix(it, first_layer) and not backups.has(done))) {
+          and (for_all or (is_plainly_a_fix(survey, done, first_layer) and not backups.has(done))) {
         covers(found, done)
       }
     }

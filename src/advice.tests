@@ -60,6 +60,7 @@ test "a backup with a wrong ending isn't brought back to life" {
 test "a firmware image isn't offered as a fix" {
   image: List<u8> = [0x9c, 0x07, '=', 0xe1, 0, 0x41, '\n', 0xfe]
   expect advice_on([file(1, "firmware.bin", image)]) == []
+  expect advice_on([file(1, "firmware.bin", image)], for_all: true) == ["0: firmware.conf"]
 }
 
 test "two fixes never get the same name" {

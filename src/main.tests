@@ -81,7 +81,7 @@ test "a suggested rename is a command, with the settings that it would change" w
       "    (this also lets factory/10-gnss.conf load, which the old name hides)",
       "    rate changes from 1 to 10",
       "    sbas is set to off",
-      "(--all adds 1 more, for what looks like defaults, backups or prose)",
+      "(--all adds 1 more, for what looks like defaults, backups, prose or data)",
     ]
     expect run_command("factory vessel").exit_code == 1
     expect section("Suggested", "--all factory vessel").count(it => it.starts_with("mv ")) == 2
@@ -90,7 +90,7 @@ test "a suggested rename is a command, with the settings that it would change" w
     expect section("Suggested") == [
       "vessel/10-gnss.conf doesn't take effect, but no rename is suggested: "
         + "the link vessel/gnss.bak depends on its name",
-      "(--all adds 2 more, for what looks like defaults, backups or prose)",
+      "(--all adds 2 more, for what looks like defaults, backups, prose or data)",
     ]
   })
 }
@@ -137,7 +137,7 @@ test "the defaults aren't taken for fixes when their folder is given twice" with
   with_files([("factory/10-a.conf", "x=1"), ("vessel/20-a.conf", "x=2")], () => {
     file_details.make_symlink("factory", "lib")
     expect section("Suggested", "lib factory vessel")
-      == ["(--all adds 1 more, for what looks like defaults, backups or prose)"]
+      == ["(--all adds 1 more, for what looks like defaults, backups, prose or data)"]
     expect run_command("lib factory vessel").exit_code == 0
   })
 }

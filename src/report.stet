@@ -281,7 +281,7 @@ fn Report.suggestion_lines(self) -> List<Text> {
   everything = @survey.order + @skipped()
   left_out = everything.count(at => not @survey.unmet_keys(at).is_empty()) - @advice.size
   if left_out > 0 {
-    lines.push("(--all adds {left_out} more, for what looks like defaults, backups or prose)")
+    lines.push("(--all adds {left_out} more, for what looks like defaults, backups, prose or data)")
   }
 
   lines

@@ -214,7 +214,8 @@ class Loader:
         if self.is_backup(path):
             return False
         if self.reason_to_ignore(path, highest=path):
-            return len(document_in(path).bad_lines) <= len(settings_in(path))
+            document = document_in(path)
+            return len(document.bad_lines) <= len(document.settings) and not document.is_cut_at_nul
         rivals = self.rivals(path) if path in self.order else []
         return not path.startswith(b"factory/") or any(it.startswith(b"factory/") for it in rivals)
 
@@ -279,7 +280,7 @@ def check_advice(lines, loader, for_all):
     neglected = list(filter(loader.unmet, loader.paths))
     expected = [path for path in neglected if for_all or loader.is_likely_fix(path)]
     if left_out := len(neglected) - len(expected):
-        hint = f"(--all adds {left_out} more, for what looks like defaults, backups or prose)"
+        hint = f"(--all adds {left_out} more, for what looks like defaults, backups, prose or data)"
         expect_equal(lines.pop(), hint)
 
     advice = []
