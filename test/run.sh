@@ -41,6 +41,12 @@ grep -q '^  vessel/60-zero.conf  *a pipe, a socket or a device$' out
 expect_text out 'outside = yes  (vessel/50-outside.conf:1)'
 expect_text out "\$'vessel/70-\\xff\\x1b.conf'  sets nothing"
 
+# A backslash is an ordinary byte in a name.
+mkdir odd
+ln -s ../outside 'odd/a\..\b.conf'
+expect_exit 0 "$PROGRAM" odd
+expect_text out 'outside = yes'
+
 # A folder can be spelled in any way.
 for folder in ./vessel vessel/. vessel/../vessel "$PWD/./vessel"; do
   expect_exit 0 "$PROGRAM" "$folder"
