@@ -117,8 +117,8 @@ fn read_entry(stats: [system.Stat?], layer: Size, folder: Path, name: Str) -> Fr
   claim if kind_at failed _ or read_document failed _ { result.kind is :unreadable(_) }
 
   // The loader follows a link wherever it leads, so the survey has to as well.
-  inside: Path = "{folder}/{name}"
-  path = inside.any_links()
+  // Path.any_links won't do, since it doesn't apply to a name that has `..` beside a backslash.
+  path = system.any_path("{folder.display()}/{name}")
 
   var found = Fragment { layer, name: system.raw_name_bytes(name) }
   {
