@@ -62,6 +62,19 @@ ln -s ../hops/39 chain/link.bak
 expect_exit 1 "$PROGRAM" chain
 expect_text out 'the link chain/link.bak depends on its name'
 
+# The targets in a chain may add up to more than a path can hold.
+far=$(printf '%0200d' 0)
+mkdir long "$far"
+echo 'x = 1' > long/fix.txt
+for hop in $(seq 2 30); do ln -s "../$far/$((hop - 1))" "$far/$hop"; done
+ln -s "../$far/30" long/z.conf
+ln -s ../long/fix.conf "$far/1"
+expect_exit 1 "$PROGRAM" long
+expect_text out 'mv -i -- long/fix.txt long/fix-2.conf'
+ln -sf ../long/fix.txt "$far/1"
+expect_exit 0 "$PROGRAM" long
+expect_text out 'x = 1  (long/z.conf:1)'
+
 expect_exit 2 "$PROGRAM" missing
 expect_text err 'none of these folders exists'
 
