@@ -1,7 +1,9 @@
 #!/usr/bin/env python3
-"""Checks that the survey sees what the kernel does, however an entry is named."""
+"""Checks that the survey sees what the kernel does, however an entry is named or linked."""
 import itertools
 import os
+import random
+import re
 import subprocess
 
 
@@ -33,4 +35,62 @@ def check_names():
         assert all(f"\n  key{number} = 1  (" in report for number in range(len(names))), folder
 
 
+FAR = "f" * 250
+PLACES = ["vessel", "near", FAR]
+ENDS = [
+    "vessel/fix.txt", "vessel/fix.txt", "vessel/fix.conf", "vessel/fix.conf", "vessel/z.conf",
+    "vessel/fix.txt/", "vessel/fix.txt/x", "vessel/gone/../fix.txt", "vessel/" + "n" * 300,
+    "near/null", "near/inner",
+]
+
+
+def spell(path, rng):
+    """Returns a link's target that reaches `path` from any of the places."""
+    start = rng.choice(["../", "../", "../", os.getcwd() + "/", "../jump/../../"])
+    detour = rng.choice(["./", "/", "near/../", f"{FAR}/../"])
+    room = (4095 - len(start + path)) // len(detour)
+    return start + detour * rng.choice([0, 0, 1, room // 3, room]) + path
+
+
+def what_is(path):
+    if os.path.isfile(path):
+        return "in effect"
+    if os.path.isdir(path):
+        return "a folder, which the loader doesn't enter"
+    return "a link to /dev/null" if os.path.exists(path) else "a broken link"
+
+
+def check_chain(rng):
+    """A link is what the kernel says, and a rename is suggested unless it would change that."""
+    for folder in [*PLACES, "near/inner"]:
+        os.mkdir(folder)
+    os.symlink("near/inner", "jump")
+    os.symlink("/dev/null", "near/null")
+    write("vessel/fix.txt", "x = 1\n")
+    hops = [f"{rng.choice(PLACES)}/hop{number}" for number in range(rng.randrange(12))]
+    chain = ["vessel/z.conf", *hops, rng.choice(ENDS)]
+    for link, target in zip(chain, chain[1:]):
+        os.symlink(spell(target, rng), link)
+
+    report, before = survey("vessel"), what_is("vessel/z.conf")
+    assert re.search(f"vessel/z.conf +{before}\n", report), report
+    if before != "in effect":
+        os.rename(*re.search(r"mv -i -- (vessel/fix.txt) (\S+)", report).groups())
+        assert what_is("vessel/z.conf") == before, report
+        return
+
+    # Even once the fix is overridden, renaming it would break the link.
+    write("vessel/zz.conf", "x = 2\n")
+    assert "mv -i -- vessel/fix.txt" not in survey("vessel")
+
+
 check_names()
+top = os.getcwd()
+for seed in range(500):
+    os.mkdir(f"{top}/{seed}")
+    os.chdir(f"{top}/{seed}")
+    try:
+        check_chain(random.Random(seed))
+    except Exception:
+        print(f"The links of seed {seed} gave a wrong report.")
+        raise
