@@ -23,6 +23,7 @@
 - A folder that's given twice, even through a link, counts once, at its higher priority.
 - Links are followed as this machine sees them, so an absolute link in a copied or mounted image
   leads outside the image.
+- A link is marked unreadable if even the real path of something on its way is too long for Linux.
 - Pipes, sockets and devices are never opened, and are reported as skipped.
 - If the loader would open a fragment that the survey can't read, the final settings are marked
   uncertain. No rename is suggested whose outcome depends on such a fragment.

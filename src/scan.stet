@@ -6,7 +6,8 @@ import unix
 import ./document { Document }
 import ./fragment { Folder, Fragment, Kind, Place, Presence }
 
-const max_link_hops = 40  // Linux gives up after this many.
+const max_link_hops = 40     // Linux gives up after this many.
+const max_path_bytes = 4093  // Linux allows 4,095, and a folder may need "/." added.
 
 pub data Scan { folders: List<Folder>, fragments: List<Fragment> }
 
@@ -168,14 +169,41 @@ fn follow_links(stats: [system.Stat?], start: Path, edit places: List<Place>) {
     link = path_of(path)
     if file_details.metadata(link, follow: false)?.kind != :link { return }
 
-    target = file_details.link_target(link)
-    path = if target.starts_with("/") { target } else { concat([folder_part(path), target]) }
+    path = path_to(file_details.link_target(link), from: folder_part(path)) else return
     folder = folder_part(path)
     if io.stat(path_of(concat([folder, "."]))) is some(stat)
         and layer_of(stats, stat) is some(layer) {
       places.push_unique(Place { layer, name: path[folder.size..] })
     }
   }
+}
+
+// Returns a path to a link's target. The targets in a chain can add up to more than a path may
+// hold, and then the part so far is replaced with its real path. Returns none if that part is
+// missing.
+fn path_to(target: [u8], from: [u8]) -> List<u8>? {
+  claim if succeeds and result is some(path) { path.size <= max_path_bytes }
+
+  var path: List<u8> = if target.starts_with("/") { [] } else { from }
+  for index, name in target.split('/').list() {
+    if index > 0 { path.push('/') }
+    if path.size + name.size > max_path_bytes {
+      folder = path_of(path)
+      if io.stat(folder) is none { return none }
+
+      // This mustn't fail with :invalid, which would pass for a loop.
+      real = io.real_path(folder) catch io.Error { reason: :invalid, .. } {
+        fail io.error(folder, :too_large)
+      }
+
+      path = concat([system.raw_name_bytes(real), "/"])
+      if path.size + name.size > max_path_bytes { fail io.error(folder, :too_large) }
+    }
+
+    path.extend(name)
+  }
+
+  path
 }
 
 // Returns a path up to and including its last slash.

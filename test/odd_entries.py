@@ -4,6 +4,7 @@ import itertools
 import os
 import random
 import re
+import shutil
 import subprocess
 
 
@@ -84,8 +85,26 @@ def check_chain(rng):
     assert "mv -i -- vessel/fix.txt" not in survey("vessel")
 
 
-check_names()
+def check_too_deep():
+    """A chain through a folder that no path can name isn't taken to end there."""
+    os.mkdir("vessel")
+    write("vessel/fix.txt", "x = 1\n")
+    down = "/".join([FAR] * 12)
+    os.symlink(f"../{down}/hop", "vessel/z.conf")
+    for target in [f"{down}/hop", f"{top}/vessel/fix.conf"]:
+        os.makedirs(down)
+        os.chdir(down)
+        os.symlink(target, "hop")
+    os.chdir(top)
+    run = subprocess.run([os.environ["PROGRAM"], "vessel"], capture_output=True, text=True)
+    shutil.rmtree(FAR)
+    assert run.returncode == 2 and "mv -i" not in run.stdout, run
+    assert "vessel/z.conf   unreadable (" in run.stdout, run
+
+
 top = os.getcwd()
+check_names()
+check_too_deep()
 for seed in range(500):
     os.mkdir(f"{top}/{seed}")
     os.chdir(f"{top}/{seed}")
