@@ -37,11 +37,28 @@ pub fn read_folders(paths: [Path]) -> Scan {
     }
   }
 
+  // A folder is only passed over as a repeat if a later one is the same, and then it adds nothing.
+  claim if succeeds {
+    every layer, folder in result.folders {
+      if folder.presence is :same_as(other) {
+        layer < other < paths.size and any io.stat(path) returned own {
+          path == paths[layer] and any io.stat(later) returned top {
+            later == paths[other] and own is some(a) and top is some(b) and b.is_same_file(a)
+          }
+        }
+      }
+    }
+  }
+
+  claim if succeeds {
+    every it in result.fragments { result.folders[it.layer].presence is :present }
+  }
+
   var stats = List<system.Stat?>()
   for layer, path in paths {
     invariant stats.size == layer
     invariant every done, seen in stats {
-      seen is not none or any io.stat(asked) returned stat { asked == paths[done] and stat is none }
+      any io.stat(asked) returned stat { asked == paths[done] and identical(stat, seen) }
     }
 
     stats.push(io.stat(path))
@@ -59,6 +76,19 @@ pub fn read_folders(paths: [Path]) -> Scan {
       folder.presence is not :present or any read_folder(_, read_layer, from) returned entries {
         read_layer == done and from == paths[done] and has_all(scan.fragments, entries)
       }
+    }
+
+    invariant every done, folder in scan.folders {
+      if folder.presence is :same_as(other) {
+        done < other < stats.size
+          and stats[done] is some(a)
+          and stats[other] is some(b)
+          and b.is_same_file(a)
+      }
+    }
+
+    invariant every it in scan.fragments {
+      it.layer < layer and scan.folders[it.layer].presence is :present
     }
 
     presence = presence_of(stats, layer)
@@ -114,6 +144,9 @@ fn read_entry(stats: [system.Stat?], layer: Size, folder: Path, name: Str) -> Fr
   claim if result.kind is :file {
     last read_to_nul returned bytes and identical(result.document.value, document.parse(bytes))
   }
+
+  // It only reads the path that it has found to be a file.
+  claim before read_document(opened) { kind_at(opened) returned :file }
 
   claim if kind_at failed _ or read_document failed _ { result.kind is :unreadable(_) }
 
