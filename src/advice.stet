@@ -87,7 +87,7 @@ spec fn is_plainly_no_fix(survey: Survey, at: Size, first_layer: Size) -> Bool {
 
 // It's above the first folder, has no more lines that make no sense than it has settings, and isn't
 // binary data.
-spec fn is_plainly_a_fix(survey: Survey, at: Size, first_layer: Size) -> Bool {
+pub spec fn is_plainly_a_fix(survey: Survey, at: Size, first_layer: Size) -> Bool {
   at < survey.fragments.size
     and survey.fragments[at].layer > first_layer
     and survey.fragments[at].document.bad_lines.size <= survey.fragments[at].document.settings.size

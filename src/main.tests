@@ -69,6 +69,18 @@ test "warnings are printed, and make the exit code 1" with scenarios {
   })
 }
 
+test "no list is cut short" with scenarios {
+  with_files([], () => {
+    for number in 100..150 {
+      write_file("etc/{number}.old.conf", "key{number} = 1")
+      write_file("etc/{number}.txt", "other{number} = 1")
+    }
+
+    expect section(each("Loaded", "Skipped", "Final settings", "Warnings"), "etc").size == 50
+    expect section("Suggested", "etc").size == 100
+  })
+}
+
 test "a suggested rename is a command, with the settings that it would change" with scenarios {
   files = [
     ("factory/10-gnss.conf", "mask = 5\nsbas = off\n"),

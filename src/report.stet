@@ -32,6 +32,15 @@ pub fn Report.new(take folders: List<Folder>, take survey: Survey, suggests_all:
     if backup.find_all(result.survey).has(at) { result.warnings.has(:loaded_backup(at)) }
   }
 
+  // A plain fix that doesn't take effect gets advice even without --all.
+  claim every at, _ in result.survey.fragments {
+    if is_neglected(result.survey, at)
+        and advice.is_plainly_a_fix(result.survey, at, fragment.first_layer(result.folders))
+        and not backup.find_all(result.survey).has(at) {
+      advice.covers(result.advice, at)
+    }
+  }
+
   // Unless it's asked to, it never suggests reviving a default that a higher folder has replaced.
   claim every it in result.advice {
     if not suggests_all
@@ -62,7 +71,7 @@ pub fn Report.text(self) -> Text {
     section("Loaded, in order", columns(@loaded_rows(), [:right])),
     section("Skipped", columns(@skipped_rows())),
     section(@settings_title(), @setting_lines()),
-    section("Warnings", @warnings.map(it => @warning_line(it))),
+    section("Warnings", @warning_lines()),
     section("Suggested renames, each taken by itself", @suggestion_lines()),
   ].join("\n")
 }
@@ -243,6 +252,12 @@ fn Report.setting_lines(self) -> List<Text> {
   lines
 }
 
+fn Report.warning_lines(self) -> List<Text> {
+  claim every it in @warnings { result.has(@warning_line(it)) }
+
+  @warnings.map(it => @warning_line(it))
+}
+
 fn Report.warning_line(self, warning: Warning) -> Text {
   proved require warnings.is_founded(@survey, warning)
 
@@ -270,11 +285,9 @@ fn Report.warning_line(self, warning: Warning) -> Text {
 }
 
 fn Report.suggestion_lines(self) -> List<Text> {
-  // Every rename is shown in full.
+  // Every rename is shown in full, and so is every reason for having none.
   claim every it in @advice {
-    if it.remedy is :rename(rename) {
-      every line in @rename_lines(it.at, rename) { result.has(line) }
-    }
+    every line in @advice_lines(it) { result.has(line) }
   }
 
   var lines = @advice.flat_map(it => @advice_lines(it))
@@ -289,6 +302,8 @@ fn Report.suggestion_lines(self) -> List<Text> {
 
 fn Report.advice_lines(self, it: Advice) -> List<Text> {
   proved require advice.is_right(@survey, it.at, it.remedy)
+  claim not result.is_empty()
+  claim if it.remedy is :rename(rename) { result == @rename_lines(it.at, rename) }
 
   refusal = match it.remedy {
     :rename(rename) => return @rename_lines(it.at, rename)
