@@ -7,6 +7,16 @@
   folder by folder, or keeps the first setting, isn't covered.
 - **What's in a fragment?** The spec doesn't say. It's taken to be `key = value` lines, with
   `[section]` headings and comments. A setting replaces an earlier one, and never adds to a list.
+  Does the loader allow a comment after a heading, or lines that end in CR alone? Here `[gnss] # fix`
+  is ignored with a warning, so its keys go under the heading before, and a lone CR is part of a value.
+- **Is the survey run on a copy of the ship's disk?** It's taken to run on the ship's computer. In a
+  copy, an absolute link leads outside the copy, and the report can be wrong with no warning. A
+  `--root` option would mend that.
+- **How do engineers name their backups?** The rules under Warnings are a guess, and some names could
+  be either. `10-net-192.168.100.10.conf` is taken for a dated copy of `10-net.conf`. `50-imu_old.txt`
+  is taken for a fix and offered a name, since `50-gyro-backup.txt` may well be one.
+- **Should a key that's set twice in one fragment get a warning?** The later line wins and nothing is
+  said, so a fix that's typed at the top of a file can go unnoticed.
 
 ## Rules that must always hold
 1. Every fragment is reported once, as loaded or with the true reason that it's skipped.
@@ -48,7 +58,7 @@
 **Suggested renames**
 - A neglected fix is any fragment with a value that isn't final. Without `--all`, that leaves out
   backups, badly named files that have a NUL byte or more senseless lines than settings, and
-  fragments in the first folder that lose only to higher folders.
+  well-named fragments in the first folder that lose only to higher folders.
 - A rename stays in its folder, and sorts after the fragments that win over it. Its name isn't used
   in any folder, pointed to by a link there, or given in another suggestion.
 - None is suggested for a fragment that a link in these folders depends on. Links from other
