@@ -68,6 +68,33 @@ pub fn read_folders(paths: [Path]) -> Scan {
   for layer, path in paths {
     invariant scan.folders.size == layer
 
+    // A missing folder had no stat.
+    invariant every done, folder in scan.folders {
+      folder.presence is not :missing or stats[done] is none
+    }
+
+    // The entries of earlier folders are kept.
+    invariant every done, folder in scan.folders {
+      folder.presence is not :present or any read_folder(_, read_layer, from) returned entries {
+        read_layer == done and from == paths[done] and has_all(scan.fragments, entries)
+      }
+    }
+
+    // A repeat has the stat of a later folder.
+    invariant every done, folder in scan.folders {
+      if folder.presence is :same_as(other) {
+        done < other < stats.size
+          and stats[done] is some(a)
+          and stats[other] is some(b)
+          and b.is_same_file(a)
+      }
+    }
+
+    // Only a present folder has added entries.
+    invariant every it in scan.fragments {
+      it.layer < layer and scan.folders[it.layer].presence is :present
+    }
+
     presence = presence_of(stats, layer)
     scan.folders.push(Folder { path: system.raw_name_bytes(path.display()), presence })
     if presence is :present { scan.fragments.append(read_folder(stats, layer, path)) }
