@@ -1,22 +1,7 @@
 # Notes
 
 ## Open questions about the spec
-- **Which loader is it?** The spec says "given the loader's rules" and doesn't give them. The user
-  gives the folders, the endings and whether dotfiles load. The rest follows systemd's drop-in
-  folders: one order by name across all the folders, and the last setting wins. A loader that goes
-  folder by folder, or keeps the first setting, isn't covered.
-- **What's in a fragment?** The spec doesn't say. It's taken to be `key = value` lines, with
-  `[section]` headings and comments. A setting replaces an earlier one, and never adds to a list.
-  Does the loader allow a comment after a heading, or lines that end in CR alone? Here `[gnss] # fix`
-  is ignored with a warning, so its keys go under the heading before, and a lone CR is part of a value.
-- **Is the survey run on a copy of the ship's disk?** It's taken to run on the ship's computer. In a
-  copy, an absolute link leads outside the copy, and the report can be wrong with no warning. A
-  `--root` option would mend that.
-- **How do engineers name their backups?** The rules under Warnings are a guess, and some names could
-  be either. `10-net-192.168.100.10.conf` is taken for a dated copy of `10-net.conf`. `50-imu_old.txt`
-  is taken for a fix and offered a name, since `50-gyro-backup.txt` may well be one.
-- **Should a key that's set twice in one fragment get a warning?** The later line wins and nothing is
-  said, so a fix that's typed at the top of a file can go unnoticed.
+None.
 
 ## Rules that must always hold
 1. Every fragment is reported once, as loaded or with the true reason that it's skipped.
@@ -26,6 +11,10 @@
 5. A suggested rename lists every setting that it would change, and no other.
 6. What couldn't be read is never passed off as empty.
 7. The survey changes nothing on the disk.
+8. A loaded fragment that gives one key two different values always gets a warning, and the lines and
+   values that it names are true.
+9. A rename is never suggested for a fragment with trouble in its text unless the same report warns
+   of that trouble.
 
 ## Other rules that a user would notice
 **Folders**
@@ -42,8 +31,7 @@
 - `mask` under `[gnss]` is the same setting as `gnss.mask` under no heading. Case matters.
 - Spaces around keys and values, CR before LF, and a UTF-8 byte order mark are dropped. Quotes,
   backslashes and a `#` after a value are part of the value.
-- A line that makes no sense is ignored, and the text ends at a NUL byte. Both get a warning if the
-  fragment loads.
+- A line that makes no sense is ignored, and the text ends at a NUL byte. A CR alone ends no line.
 - A fragment is "overridden" only where the final value differs from its own.
 
 **Warnings**
@@ -54,6 +42,19 @@
 - So does another fragment's name with such a word in front, or with a date added anywhere. Any eight
   or more digits count as a date, with or without separators.
 - Two neighbors in the load order get a warning if the first starts with the greater number.
+- Four warnings are about a fragment's text: an ignored line, a NUL, a CR and a repeated key. A
+  fragment gets them if it loads, or if this report suggests a rename for it, and not otherwise. They
+  give its present path, and don't look past a NUL.
+- The CR warning is for the first line, even a comment, that has a CR left once the white space at
+  its two ends is dropped.
+- Each key that a fragment gives different values gets one warning, even if a later fragment
+  overrides it. It names the first line whose value differs from the fragment's last, and then the
+  last line that sets the key.
+- A broken link gets a warning if it has an accepted name and no namesake in a higher folder. A loop
+  counts as broken, and a link to /dev/null doesn't.
+- Warnings about loaded fragments come first, in load order, and the others follow in the order of
+  Skipped. One fragment's go: backup, numbers, ignored line, NUL, CR, and then its repeated keys, by
+  the first line that each names.
 
 **Suggested renames**
 - A neglected fix is any fragment with a value that isn't final. Without `--all`, that leaves out
