@@ -20,8 +20,6 @@ None.
 **Folders**
 - A missing folder counts as empty, and the report says so. It's an error if all are missing.
 - A folder that's given twice, even through a link, counts once, at its higher priority.
-- Links are followed as this machine sees them, so an absolute link in a copied or mounted image
-  leads outside the image.
 - A link is marked unreadable if even the real path of something on its way is too long for Linux.
 - Pipes, sockets and devices are never opened, and are reported as skipped.
 - If the loader would open a fragment that the survey can't read, the final settings are marked
@@ -62,8 +60,8 @@ None.
   well-named fragments in the first folder that lose only to higher folders.
 - A rename stays in its folder, and sorts after the fragments that win over it. Its name isn't used
   in any folder, pointed to by a link there, or given in another suggestion.
-- None is suggested for a fragment that a link in these folders depends on. Links from other
-  folders can't be seen, and nor can the rest of a chain that enters a folder that's denied.
+- None is suggested for a fragment that a link in these folders depends on. The rest of a chain that
+  enters a folder that's denied can't be seen.
 - Each is worked out as if it were the only one, so survey again after making one.
 
 **Output**
