@@ -10,6 +10,7 @@ pub data Document {
   settings: Map<Key, Assignment> = Map(),  // If a key is repeated, this has its last line.
   bad_lines: List<Size> = [],              // These lines make no sense, and are skipped.
   is_cut_at_nul: Bool = false,
+  cr_line: Size? = none,  // The first line with a CR in the middle.
 }
 
 const byte_order_mark: [u8] = [0xef, 0xbb, 0xbf]
@@ -34,6 +35,7 @@ pub fn parse(contents: [u8]) -> Document {
   var document = Document { is_cut_at_nul: after_nul is not none }, prefix = List<u8>(), line = 0
   for raw in (text.strip_prefix(byte_order_mark) else text).split('\n') {
     line += 1
+    if document.cr_line is none and raw.trim().has('\r') { document.cr_line = line }
     match parse_line(raw) {
       :nothing => {}
       :heading(section) => prefix = if section.is_empty() { [] } else { concat([section, "."]) }

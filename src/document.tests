@@ -29,6 +29,15 @@ test "the text ends at a NUL byte" {
   expect not parse("a=1\n").is_cut_at_nul
 }
 
+test "the first line with a CR in the middle is noted, whatever kind of line it is" {
+  line = each("# fix\rb=2", "b=2\rc=3", "b\r= 2", "[\rgnss]", "one\rtwo")
+  expect parse("a=1\r\n{line}\r\n# one\rmore\n").cr_line == 2
+}
+
+expect summary("# fix\ra=1\r") == ""
+expect parse("\u{feff}\ra=1\r\r\n \r b=2 \r\t\n\r\nc=3\r").cr_line is none
+expect parse(each("a=1\0\rb=2", "a=1\r\0b=2", "\0\na=1\rb=2")).cr_line is none
+
 test "any bytes can be read, and every line number is in the text" (contents: List<u8>) {
   document = parse(contents)
   last_line = contents.count(byte => byte == '\n') + 1

@@ -69,6 +69,15 @@ test "warnings are printed, and make the exit code 1" with scenarios {
   })
 }
 
+test "a fix whose lines end in CR alone gets a warning" with scenarios {
+  with_files([("temporary/60-fix.conf", "# fix\rgnss.mask = 15\rgnss.rate = 2\r")], () => {
+    expect section("Loaded", "temporary") == ["1  temporary/60-fix.conf  sets nothing"]
+    expect section("Warnings", "temporary")
+      == ["temporary/60-fix.conf:1 has a CR in the middle, which doesn't end a line"]
+    expect run_command("temporary").exit_code == 1
+  })
+}
+
 test "no list is cut short" with scenarios {
   with_files([], () => {
     for number in 100..150 {

@@ -281,6 +281,7 @@ fn Report.warning_line(self, warning: Warning) -> Text {
       "{@path(at)}:{lines[0]} isn't a setting, a heading or a comment, so it's ignored{others}"
     }
     :cut_at_nul(at) => "{@path(at)} is only read up to a NUL byte. It may be damaged, or in UTF-16"
+    :cr_in_line(at, line) => "{@path(at)}:{line} has a CR in the middle, which doesn't end a line"
   }
 }
 

@@ -7,14 +7,16 @@ pub type Warning =
   | misleading_numbers(earlier: Size, later: Size)  // The earlier one has the greater number.
   | bad_lines(at: Size)
   | cut_at_nul(at: Size)
+  | cr_in_line(at: Size, line: Size)
 
-// The warning is about fragments that load, and a bad line or a NUL that it tells of is there.
+// The warning is about fragments that load, and the trouble that it tells of is in their text.
 pub spec fn is_founded(survey: Survey, warning: Warning) -> Bool {
   match warning {
     :loaded_backup(at) => survey.order.has(at)
     :misleading_numbers(earlier, later) => survey.order.has(earlier) and survey.order.has(later)
     :bad_lines(at) => survey.order.has(at) and survey.fragments[at].document.bad_lines.size > 0
     :cut_at_nul(at) => survey.order.has(at) and survey.fragments[at].document.is_cut_at_nul
+    :cr_in_line(at, line) => survey.order.has(at) and survey.fragments[at].document.cr_line == line
   }
 }
 
@@ -45,6 +47,7 @@ pub fn find_all(survey: Survey, backups: Set<Size>) -> List<Warning> {
 
     if not it.document.bad_lines.is_empty() { found.push(:bad_lines(at)) }
     if it.document.is_cut_at_nul { found.push(:cut_at_nul(at)) }
+    if it.document.cr_line is some(line) { found.push(:cr_in_line(at, line)) }
   }
 
   found

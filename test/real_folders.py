@@ -17,7 +17,7 @@ NAMES = [
     b"20-a.conf.txt", b"21-a.CONF", b"30-c", b"30-c.conf", b".30-c.conf", b"$x \n.txt",
     b"20-a.cfg", b"21-a.conf~",
 ]
-VALUES = ["0", "1", "2", "a = b # c", '"1"']
+VALUES = ["0", "1", "2", "a = b # c", '"1"', "", "1\rx = 2"]
 
 Rules = namedtuple("Rules", "options endings loads_dotfiles")
 DEFAULT_RULES = Rules([], [b".conf"], False)
@@ -30,8 +30,8 @@ OTHER_RULES = [
     Rules(["--ending=", "--dotfiles"], [b""], True),
 ]
 
-# What a file was written to say. `settings` has the value and the line of each key.
-Document = namedtuple("Document", "settings bad_lines is_cut_at_nul")
+# What a file was written to say. `settings` has each key's line, and its value as it's shown.
+Document = namedtuple("Document", "settings bad_lines is_cut_at_nul cr_lines")
 documents = {}  # These are kept by inode, so they follow links and renames.
 
 WORD = r"(\$'(?:[^'\\]|\\.)*'|'[^']*'|[^\s']+)"
@@ -40,7 +40,7 @@ WORD = r"(\$'(?:[^'\\]|\\.)*'|'[^']*'|[^\s']+)"
 PHRASES = [
     "hidden by", "disabled by", "it's also", "partly overridden", "overrides", "this also lets",
     "depends on its name", "starts with a dot", "backup copy", "loads before", "isn't a setting",
-    "NUL byte", "--all adds",
+    "NUL byte", "--all adds", "has a CR",
 ]
 
 
@@ -59,10 +59,14 @@ def quote(path):
                           for byte in path.replace(b"'", b"\\'")) + "'"
 
 
+def show(value):
+    return value if value and value.isprintable() else quote(value.encode())
+
+
 def write_fragment(path, rng):
     """Writes random text, and notes what it means, so that the plain loader needs no parser."""
     def spaced(*words):
-        return "".join(rng.choice(["", "", " ", "\t "]) + word for word in [*words, ""])
+        return "".join(rng.choice(["", "", " ", "\t "] * 8 + ["\r"]) + word for word in [*words, ""])
 
     lines, settings, bad_lines, prefix = [], {}, [], ""
     for number in range(1, rng.randrange(7)):
@@ -70,13 +74,13 @@ def write_fragment(path, rng):
         if roll < 0.65:
             key, value = rng.choice(["x", "y", "z", "X", "s.x"]), rng.choice(VALUES)
             lines.append(spaced(key, "=", value))
-            settings[prefix + key] = (value, number)
+            settings[prefix + key] = (show(value), number)
         elif roll < 0.75:
             section = rng.choice(["s", "s", ""])
             lines.append(spaced("[", section, "]"))
             prefix = section and section + "."
         elif roll < 0.9:
-            lines.append(spaced(rng.choice(["", "# x = 9", ";y=9", "#[t]"])))
+            lines.append(spaced(rng.choice(["", "# x = 9", ";y=9", "#[t]", "#\rx = 9"])))
         else:
             lines.append(spaced(rng.choice(["x 9", "= 9", "[t", "[t] x = 9"])))
             bad_lines.append(number)
@@ -84,8 +88,9 @@ def write_fragment(path, rng):
     newline, is_cut_at_nul = rng.choice(["\n", "\r\n"]), rng.random() < 0.05
     text = rng.choice(["", "", "\ufeff"]) + newline.join(lines) + rng.choice(["", newline])
     with open(path, "wb") as file:
-        file.write(text.encode() + (b"\0\nx = 9\n" if is_cut_at_nul else b""))
-    documents[os.stat(path).st_ino] = Document(settings, bad_lines, is_cut_at_nul)
+        file.write(text.encode() + (b"\0\nx = 9\ry\n" if is_cut_at_nul else b""))
+    cr_lines = [number for number, line in enumerate(lines, 1) if "\r" in line.strip()]
+    documents[os.stat(path).st_ino] = Document(settings, bad_lines, is_cut_at_nul, cr_lines)
 
 
 def make_folders(rng):
@@ -208,6 +213,8 @@ class Loader:
                        f"so it's ignored{others}")
             if document.is_cut_at_nul:
                 yield f"{name} is only read up to a NUL byte. It may be damaged, or in UTF-16"
+            for number in document.cr_lines[:1]:
+                yield f"{name}:{number} has a CR in the middle, which doesn't end a line"
 
     def is_likely_fix(self, path):
         """Says whether a neglected fragment gets a suggestion without --all, by NOTES.md."""
