@@ -44,3 +44,31 @@ test "any bytes can be read, and every line number is in the text" (contents: Li
   expect document.settings.all((key, it) => not key.is_empty() and 1 <= it.line <= last_line)
   expect document.bad_lines.all(line => 1 <= line <= last_line)
 }
+
+fn repeats_in(contents: [u8]) -> List<(Text, Size, Size)> {
+  parse(contents).repeats.map(it => (it.key.utf8_lossy(), it.first.line, it.last.line))
+}
+
+expect repeats_in("a=1\na = 1\nA=2\n[s]\na=3") == []
+expect repeats_in("s.a=1\n[s]\na=2") == [("s.a", 1, 3)]
+expect repeats_in("a=1\na=1\na=2\na=2") == [("a", 1, 4)]
+expect repeats_in("a=1\na=1\na=2\na=2\na=3\na=1") == [("a", 3, 6)]
+expect repeats_in("a=1\n\0\na=2") == []
+
+type Few = Int where 0 <= it <= 3
+
+test "repeats are those that a search of all the lines finds" (lines: List<(Few, Few)>) {
+  var expected = List<Repeat>()
+  for at, (key, value) in lines {
+    last_at = lines.find_last_where(it => it.0 == key) else panic("this line sets the key")
+    last_value = lines[last_at].1
+    if lines.find_where(it => it.0 == key and it.1 != last_value) != at { continue }
+    expected.push(Repeat {
+      key: "{key}".bytes,
+      first: Assignment { value: "{value}".bytes, line: at + 1 },
+      last: Assignment { value: "{last_value}".bytes, line: last_at + 1 },
+    })
+  }
+
+  expect parse(lines.map(((key, value)) => "{key}={value}").join("\n")).repeats == expected
+}

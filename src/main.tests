@@ -16,6 +16,12 @@ fn section(title: Str, arguments: Str = "factory vessel") -> List<Text> {
   part.lines()[1..].map(line => "{line.trim_prefix("  ")}")
 }
 
+fn expect_report(files: [(Str, Str)], arguments: Str, exit_code: u8, report: Str) {
+  with_files(files, () => {
+    expect run_command(arguments) == CommandResult { exit_code, stdout: "{report}\n" }
+  })
+}
+
 test "the report gives the order, the reasons and the final settings" with scenarios {
   files = [
     ("factory/20-gnss.conf", "[gnss]\nmask = 5\nrate = 1\n"),
@@ -169,5 +175,104 @@ test "a mistake on the command line gives no report" with scenarios {
       == CommandResult { exit_code: 2, stderr: "fragments: none of these folders exists\n" }
     result = run_command(each("", "etc/a.conf", "--ending a/b etc"))
     expect result.exit_code == 2 and result.stdout == ""
+  })
+}
+
+test "a fix at the top of a file gets a warning if a later line undoes it" with scenarios {
+  files = [
+    ("temporary/60-fix.conf", "# fix\rgnss.mask = 15\rgnss.rate = 2\r"),
+    ("factory/20-gnss.conf", "[gnss]\nmask = 5\n"),
+    ("vessel/50-ship.conf", "gnss.mask = 15\n\n[gnss]\nrate = 1\nmask = 10\n"),
+  ]
+  report = """
+    Folders, lowest priority first
+      factory
+      vessel
+      temporary
+
+    Loaded, in order
+      1  factory/20-gnss.conf   overridden by vessel/50-ship.conf
+      2  vessel/50-ship.conf    in effect
+      3  temporary/60-fix.conf  sets nothing
+
+    Skipped
+      (none)
+
+    Final settings
+      gnss.mask = 10  (vessel/50-ship.conf:5)
+          overrides 5  (factory/20-gnss.conf:2)
+      gnss.rate = 1  (vessel/50-ship.conf:4)
+
+    Warnings
+      vessel/50-ship.conf:1 sets gnss.mask to 15, but line 5 replaces that with 10
+      temporary/60-fix.conf:1 has a CR in the middle, which doesn't end a line
+
+    Suggested renames, each taken by itself
+      (--all adds 1 more, for what looks like defaults, backups, prose or data)
+    """
+  expect_report(files, "factory vessel temporary", 1, report)
+}
+
+test "neither the same value twice nor a CR at a line's end gets a warning" with scenarios {
+  files = [
+    (
+      "vessel/50-ship.conf",
+      "# set twice, alike\r\ngnss.mask = 15\r\n[imu]\r\nmask = 3\r\n[gnss]\r\nmask=15\r",
+    ),
+  ]
+  report = """
+    Folders, lowest priority first
+      vessel
+
+    Loaded, in order
+      1  vessel/50-ship.conf  in effect
+
+    Skipped
+      (none)
+
+    Final settings
+      gnss.mask = 15  (vessel/50-ship.conf:6)
+      imu.mask = 3  (vessel/50-ship.conf:4)
+
+    Warnings
+      (none)
+
+    Suggested renames, each taken by itself
+      (none)
+    """
+  expect_report(files, "vessel", 0, report)
+}
+
+test "a repeated key's warning names the first line that differs from the last" with scenarios {
+  files = [("vessel/50-ship.conf", "a = 1\nz =\na = 2\na = 3\nz = on\na = 1\nz = on\n")]
+  report = """
+    Folders, lowest priority first
+      vessel
+
+    Loaded, in order
+      1  vessel/50-ship.conf  in effect
+
+    Skipped
+      (none)
+
+    Final settings
+      a = 1  (vessel/50-ship.conf:6)
+      z = on  (vessel/50-ship.conf:7)
+
+    Warnings
+      vessel/50-ship.conf:2 sets z to '', but line 7 replaces that with on
+      vessel/50-ship.conf:3 sets a to 2, but line 6 replaces that with 1
+
+    Suggested renames, each taken by itself
+      (none)
+    """
+  expect_report(files, "vessel", 1, report)
+}
+
+test "a repeated key and its values are spelled as under Final settings" with scenarios {
+  with_files([("etc/a.conf", "my key = two words\nmy key = 'b'\n")], () => {
+    expect section("Final settings", "etc") == [`'my key' = $'\'b\''  (etc/a.conf:2)`]
+    expect section("Warnings", "etc")
+      == [`etc/a.conf:1 sets 'my key' to two words, but line 2 replaces that with $'\'b\''`]
   })
 }

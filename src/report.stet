@@ -282,6 +282,9 @@ fn Report.warning_line(self, warning: Warning) -> Text {
     }
     :cut_at_nul(at) => "{@path(at)} is only read up to a NUL byte. It may be damaged, or in UTF-16"
     :cr_in_line(at, line) => "{@path(at)}:{line} has a CR in the middle, which doesn't end a line"
+    :repeated_key(at, it) =>
+      "{@path(at)}:{it.first.line} sets {show.name(it.key)} to {show.value(it.first.value)}, "
+        + "but line {it.last.line} replaces that with {show.value(it.last.value)}"
   }
 }
 

@@ -1,4 +1,5 @@
 // Finds what's surprising about the fragments that load.
+import ./document { Repeat }
 import ./fragment
 import ./survey { Survey }
 
@@ -8,6 +9,7 @@ pub type Warning =
   | bad_lines(at: Size)
   | cut_at_nul(at: Size)
   | cr_in_line(at: Size, line: Size)
+  | repeated_key(at: Size, Repeat)
 
 // The warning is about fragments that load, and the trouble that it tells of is in their text.
 pub spec fn is_founded(survey: Survey, warning: Warning) -> Bool {
@@ -17,6 +19,8 @@ pub spec fn is_founded(survey: Survey, warning: Warning) -> Bool {
     :bad_lines(at) => survey.order.has(at) and survey.fragments[at].document.bad_lines.size > 0
     :cut_at_nul(at) => survey.order.has(at) and survey.fragments[at].document.is_cut_at_nul
     :cr_in_line(at, line) => survey.order.has(at) and survey.fragments[at].document.cr_line == line
+    :repeated_key(at, repeat) =>
+      survey.order.has(at) and survey.fragments[at].document.repeats.has(repeat)
   }
 }
 
@@ -48,6 +52,7 @@ pub fn find_all(survey: Survey, backups: Set<Size>) -> List<Warning> {
     if not it.document.bad_lines.is_empty() { found.push(:bad_lines(at)) }
     if it.document.is_cut_at_nul { found.push(:cut_at_nul(at)) }
     if it.document.cr_line is some(line) { found.push(:cr_in_line(at, line)) }
+    for repeat in it.document.repeats { found.push(:repeated_key(at, repeat)) }
   }
 
   found

@@ -25,3 +25,9 @@ assert report.count("mv -i") == report.count("changes from 1 to 2") == 1000
 
 write("huge/all.txt", [f"key{key} = 1" for key in range(300_000)] + ["long = " + "x" * 10_000_000])
 assert survey("huge").count(" is set to ") == 300_001
+
+write("twice/all.conf", [f"key{key} = {value}" for value in (1, 2) for key in range(300_000)])
+write("twice/log.conf", [f"time = {tick}" for tick in range(1_000_000)])
+report = survey("twice")
+assert report.count(" replaces that with ") == 300_001
+assert "twice/log.conf:1 sets time to 0, but line 1000000 replaces that with 999999\n" in report

@@ -31,7 +31,8 @@ OTHER_RULES = [
 ]
 
 # What a file was written to say. `settings` has each key's line, and its value as it's shown.
-Document = namedtuple("Document", "settings bad_lines is_cut_at_nul cr_lines")
+# `assignments` has the line, the key and the value of every setting, even one that's replaced.
+Document = namedtuple("Document", "settings bad_lines is_cut_at_nul cr_lines assignments")
 documents = {}  # These are kept by inode, so they follow links and renames.
 
 WORD = r"(\$'(?:[^'\\]|\\.)*'|'[^']*'|[^\s']+)"
@@ -40,7 +41,7 @@ WORD = r"(\$'(?:[^'\\]|\\.)*'|'[^']*'|[^\s']+)"
 PHRASES = [
     "hidden by", "disabled by", "it's also", "partly overridden", "overrides", "this also lets",
     "depends on its name", "starts with a dot", "backup copy", "loads before", "isn't a setting",
-    "NUL byte", "--all adds", "has a CR",
+    "NUL byte", "--all adds", "has a CR", "replaces that",
 ]
 
 
@@ -68,13 +69,14 @@ def write_fragment(path, rng):
     def spaced(*words):
         return "".join(rng.choice(["", "", " ", "\t "] * 8 + ["\r"]) + word for word in [*words, ""])
 
-    lines, settings, bad_lines, prefix = [], {}, [], ""
+    lines, settings, bad_lines, assignments, prefix = [], {}, [], [], ""
     for number in range(1, rng.randrange(7)):
         roll = rng.random()
         if roll < 0.65:
             key, value = rng.choice(["x", "y", "z", "X", "s.x"]), rng.choice(VALUES)
             lines.append(spaced(key, "=", value))
             settings[prefix + key] = (show(value), number)
+            assignments.append((number, prefix + key, show(value)))
         elif roll < 0.75:
             section = rng.choice(["s", "s", ""])
             lines.append(spaced("[", section, "]"))
@@ -90,7 +92,8 @@ def write_fragment(path, rng):
     with open(path, "wb") as file:
         file.write(text.encode() + (b"\0\nx = 9\ry\n" if is_cut_at_nul else b""))
     cr_lines = [number for number, line in enumerate(lines, 1) if "\r" in line.strip()]
-    documents[os.stat(path).st_ino] = Document(settings, bad_lines, is_cut_at_nul, cr_lines)
+    documents[os.stat(path).st_ino] = Document(
+        settings, bad_lines, is_cut_at_nul, cr_lines, assignments)
 
 
 def make_folders(rng):
@@ -215,6 +218,13 @@ class Loader:
                 yield f"{name} is only read up to a NUL byte. It may be damaged, or in UTF-16"
             for number in document.cr_lines[:1]:
                 yield f"{name}:{number} has a CR in the middle, which doesn't end a line"
+            warned = set()
+            for number, key, value in document.assignments:
+                last_value, last_number = document.settings[key]
+                if value != last_value and key not in warned:
+                    warned.add(key)
+                    yield (f"{name}:{number} sets {key} to {value}, "
+                           f"but line {last_number} replaces that with {last_value}")
 
     def is_likely_fix(self, path):
         """Says whether a neglected fragment gets a suggestion without --all, by NOTES.md."""
