@@ -138,33 +138,12 @@ fn Report.outcome(self, at: Size) -> Text {
 }
 
 fn Report.skipped_rows(self) -> List<List<Text>> {
-  claim result.size == @skipped().size
-  claim every index, at in @skipped() {
+  claim result.size == @survey.skipped().size
+  claim every index, at in @survey.skipped() {
     result[index] is [path, reason] and path == @path(at) and reason == @skip_reason(at)
   }
 
-  @skipped().map(at => [@path(at), @skip_reason(at)])
-}
-
-// Lists the fragments that don't load, with namesakes side by side.
-fn Report.skipped(self) -> List<Size> {
-  // Between them, the two lists have each fragment once.
-  claim every at in result {
-    at < @survey.fragments.size and @survey.verdicts[at] is not :loaded
-  }
-
-  claim every at, _ in @survey.fragments { @survey.order.count_of(at) + result.count_of(at) == 1 }
-
-  var positions = List<Size>()
-  for at, verdict in @survey.verdicts {
-    invariant positions.all_distinct(each => each)
-    invariant every done in positions { done < at and @survey.verdicts[done] is not :loaded }
-
-    if verdict is not :loaded { positions.push(at) }
-  }
-
-  positions.sort_by(at => @survey.fragments[at].name[..])
-  positions
+  @survey.skipped().map(at => [@path(at), @skip_reason(at)])
 }
 
 fn Report.skip_reason(self, at: Size) -> Text {
@@ -295,7 +274,7 @@ fn Report.suggestion_lines(self) -> List<Text> {
   }
 
   var lines = @advice.flat_map(it => @advice_lines(it))
-  everything = @survey.order + @skipped()
+  everything = @survey.order + @survey.skipped()
   left_out = everything.count(at => not @survey.unmet_keys(at).is_empty()) - @advice.size
   if left_out > 0 {
     lines.push("(--all adds {left_out} more, for what looks like defaults, backups, prose or data)")

@@ -67,6 +67,25 @@ pub fn Survey.new(take rules: Rules, take fragments: List<Fragment>) -> Survey {
   Survey { rules, fragments, verdicts, order, finals }
 }
 
+// Lists the fragments that don't load, with namesakes side by side.
+pub fn Survey.skipped(self) -> List<Size> {
+  // Between them, the two lists have each fragment once.
+  claim every at in result { at < @fragments.size and @verdicts[at] is not :loaded }
+
+  claim every at, _ in @fragments { @order.count_of(at) + result.count_of(at) == 1 }
+
+  var positions = List<Size>()
+  for at, verdict in @verdicts {
+    invariant positions.all_distinct(each => each)
+    invariant every done in positions { done < at and @verdicts[done] is not :loaded }
+
+    if verdict is not :loaded { positions.push(at) }
+  }
+
+  positions.sort_by(at => @fragments[at].name[..])
+  positions
+}
+
 pub fn Survey.value_of(self, key: Key) -> Value? { @finals.get(key)?.value }
 
 // The fragment sets the key to something other than its final value.
