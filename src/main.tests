@@ -276,3 +276,147 @@ test "a repeated key and its values are spelled as under Final settings" with sc
       == [`etc/a.conf:1 sets 'my key' to two words, but line 2 replaces that with $'\'b\''`]
   })
 }
+
+test "trouble in a file is told before the rename that would switch it on" with scenarios {
+  files = [
+    ("factory/20-base.conf", "[gnss]\nrate = 5\n[imu]\nrate = 100\n"),
+    ("vessel/50-ship.conf.txt", "[imu]\nrate = 200\n[gnss] # fix\nrate = 10\n"),
+  ]
+  report = """
+    Folders, lowest priority first
+      factory
+      vessel
+
+    Loaded, in order
+      1  factory/20-base.conf  in effect
+
+    Skipped
+      vessel/50-ship.conf.txt  doesn't end in .conf
+
+    Final settings
+      gnss.rate = 5  (factory/20-base.conf:2)
+      imu.rate = 100  (factory/20-base.conf:4)
+
+    Warnings
+      vessel/50-ship.conf.txt:3 isn't a setting, a heading or a comment, so it's ignored
+      vessel/50-ship.conf.txt:2 sets imu.rate to 200, but line 4 replaces that with 10
+
+    Suggested renames, each taken by itself
+      mv -i -- vessel/50-ship.conf.txt vessel/50-ship.conf
+          imu.rate changes from 100 to 10
+    """
+  expect_report(files, "factory vessel", 1, report)
+}
+
+test "trouble in a hidden default gets no warning while it gets no rename" with scenarios {
+  files = [
+    ("factory/30-imu.conf", "imu.filter = slow\nimu.filter = medium\n"),
+    ("vessel/30-imu.conf", "imu.filter = fast\n"),
+  ]
+  report = """
+    Folders, lowest priority first
+      factory
+      vessel
+
+    Loaded, in order
+      1  vessel/30-imu.conf  in effect
+
+    Skipped
+      factory/30-imu.conf  hidden by its namesake vessel/30-imu.conf
+
+    Final settings
+      imu.filter = fast  (vessel/30-imu.conf:1)
+
+    Warnings
+      (none)
+
+    Suggested renames, each taken by itself
+      (--all adds 1 more, for what looks like defaults, backups, prose or data)
+    """
+  expect_report(files, "factory vessel", 0, report)
+}
+
+test "trouble in a hidden default gets a warning once --all offers it a rename" with scenarios {
+  files = [
+    ("factory/30-imu.conf", "imu.filter = slow\nimu.filter = medium\n"),
+    ("vessel/30-imu.conf", "imu.filter = fast\n"),
+  ]
+  report = """
+    Folders, lowest priority first
+      factory
+      vessel
+
+    Loaded, in order
+      1  vessel/30-imu.conf  in effect
+
+    Skipped
+      factory/30-imu.conf  hidden by its namesake vessel/30-imu.conf
+
+    Final settings
+      imu.filter = fast  (vessel/30-imu.conf:1)
+
+    Warnings
+      factory/30-imu.conf:1 sets imu.filter to slow, but line 2 replaces that with medium
+
+    Suggested renames, each taken by itself
+      mv -i -- factory/30-imu.conf factory/31-imu.conf
+          imu.filter changes from fast to medium
+    """
+  expect_report(files, "--all factory vessel", 1, report)
+}
+
+test "each fragment's warnings are together, and those of loaded ones come first" with scenarios {
+  files = [
+    ("factory/20-gnss.conf", "gnss.mask = 4\ngnss.mask = 5\n# one\rtwo\noops\n# three\rfour\n"),
+    ("vessel/50-ship.old.conf", "gnss.mask = 8\ngnss.mask = 9\n"),
+    ("vessel/10-log.cfg", "log.level = info\nlog.level = debug\n"),
+  ]
+  report = """
+    Folders, lowest priority first
+      factory
+      vessel
+
+    Loaded, in order
+      1  factory/20-gnss.conf     overridden by vessel/50-ship.old.conf
+      2  vessel/50-ship.old.conf  in effect
+
+    Skipped
+      vessel/10-log.cfg  doesn't end in .conf
+
+    Final settings
+      gnss.mask = 9  (vessel/50-ship.old.conf:2)
+          overrides 5  (factory/20-gnss.conf:2)
+
+    Warnings
+      factory/20-gnss.conf:4 isn't a setting, a heading or a comment, so it's ignored
+      factory/20-gnss.conf:3 has a CR in the middle, which doesn't end a line
+      factory/20-gnss.conf:1 sets gnss.mask to 4, but line 2 replaces that with 5
+      vessel/50-ship.old.conf looks like a backup copy, but it loads, and has the last word on gnss.mask
+      vessel/50-ship.old.conf:1 sets gnss.mask to 8, but line 2 replaces that with 9
+      vessel/10-log.cfg:1 sets log.level to info, but line 2 replaces that with debug
+
+    Suggested renames, each taken by itself
+      mv -i -- vessel/10-log.cfg vessel/10-log.conf
+          log.level is set to debug
+      (--all adds 1 more, for what looks like defaults, backups, prose or data)
+    """
+  expect_report(files, "factory vessel", 1, report)
+}
+
+test "skipped fragments get all four warnings about text, in the order of Skipped" with scenarios {
+  files = [
+    ("factory/b.txt", "x = 1\nx = 2\n#\r#\noops\n\0"),
+    ("vessel/a.txt", "y = 1\noops\n"),
+    ("vessel/b.txt", "z = 1\noops\n"),
+  ]
+  with_files(files, () => {
+    expect section("Warnings", "--all factory vessel") == [
+      "vessel/a.txt:2 isn't a setting, a heading or a comment, so it's ignored",
+      "factory/b.txt:4 isn't a setting, a heading or a comment, so it's ignored",
+      "factory/b.txt is only read up to a NUL byte. It may be damaged, or in UTF-16",
+      "factory/b.txt:3 has a CR in the middle, which doesn't end a line",
+      "factory/b.txt:1 sets x to 1, but line 2 replaces that with 2",
+      "vessel/b.txt:2 isn't a setting, a heading or a comment, so it's ignored",
+    ]
+  })
+}

@@ -16,7 +16,7 @@ pub type Report {
   pub readonly advice: List<Advice>,
 }
   claim fragment.fit_together(@folders, @survey.fragments)
-  claim every warning in @warnings { warnings.is_founded(@survey, warning) }
+  claim every warning in @warnings { warnings.is_founded(@survey, @advice, warning) }
   // The advice is about this survey, and it's right.
   claim every it in @advice { advice.is_right(@survey, it.at, it.remedy) }
   claim advice.has_no_repeats(@advice)
@@ -55,10 +55,11 @@ pub fn Report.new(take folders: List<Folder>, take survey: Survey, suggests_all:
   }
 
   backups = backup.find_all(survey)
+  suggested = advice.suggest(survey, fragment.first_layer(folders), backups, suggests_all)
   Report {
     folders,
-    warnings: warnings.find_all(survey, backups),
-    advice: advice.suggest(survey, fragment.first_layer(folders), backups, suggests_all),
+    warnings: warnings.find_all(survey, backups, suggested),
+    advice: suggested,
     survey,
   }
 }
@@ -238,7 +239,7 @@ fn Report.warning_lines(self) -> List<Text> {
 }
 
 fn Report.warning_line(self, warning: Warning) -> Text {
-  proved require warnings.is_founded(@survey, warning)
+  proved require warnings.is_founded(@survey, @advice, warning)
 
   match warning {
     :loaded_backup(at) => {

@@ -1,5 +1,6 @@
-// Finds what's surprising about the fragments that load.
-import ./document { Repeat }
+// Finds what's surprising about the fragments that load, or that would after a suggested rename.
+import ./advice { Advice }
+import ./document { Document, Repeat }
 import ./fragment
 import ./survey { Survey }
 
@@ -11,16 +12,25 @@ pub type Warning =
   | cr_in_line(at: Size, line: Size)
   | repeated_key(at: Size, Repeat)
 
-// The warning is about fragments that load, and the trouble that it tells of is in their text.
-pub spec fn is_founded(survey: Survey, warning: Warning) -> Bool {
+// The fragment loads, or would after a rename that's suggested.
+pub spec fn text_matters(survey: Survey, advice: [Advice], at: Size) -> Bool {
+  at < survey.fragments.size
+    and (survey.order.has(at) or any it in advice { it.at == at and it.remedy is :rename(_) })
+}
+
+// The warning is about fragments that it may be about, and the trouble that it tells of is there.
+pub spec fn is_founded(survey: Survey, advice: [Advice], warning: Warning) -> Bool {
   match warning {
     :loaded_backup(at) => survey.order.has(at)
     :misleading_numbers(earlier, later) => survey.order.has(earlier) and survey.order.has(later)
-    :bad_lines(at) => survey.order.has(at) and survey.fragments[at].document.bad_lines.size > 0
-    :cut_at_nul(at) => survey.order.has(at) and survey.fragments[at].document.is_cut_at_nul
-    :cr_in_line(at, line) => survey.order.has(at) and survey.fragments[at].document.cr_line == line
+    :bad_lines(at) =>
+      text_matters(survey, advice, at) and survey.fragments[at].document.bad_lines.size > 0
+    :cut_at_nul(at) =>
+      text_matters(survey, advice, at) and survey.fragments[at].document.is_cut_at_nul
+    :cr_in_line(at, line) =>
+      text_matters(survey, advice, at) and survey.fragments[at].document.cr_line == line
     :repeated_key(at, repeat) =>
-      survey.order.has(at) and survey.fragments[at].document.repeats.has(repeat)
+      text_matters(survey, advice, at) and survey.fragments[at].document.repeats.has(repeat)
   }
 }
 
@@ -30,8 +40,17 @@ fn is_greater(a: [u8], b: [u8]) -> Bool {
   (left.size, left) > (right.size, right)
 }
 
-pub fn find_all(survey: Survey, backups: Set<Size>) -> List<Warning> {
-  claim every warning in result { is_founded(survey, warning) }
+fn about_text(at: Size, document: Document) -> List<Warning> {
+  var found = List<Warning>()
+  if not document.bad_lines.is_empty() { found.push(:bad_lines(at)) }
+  if document.is_cut_at_nul { found.push(:cut_at_nul(at)) }
+  if document.cr_line is some(line) { found.push(:cr_in_line(at, line)) }
+  for repeat in document.repeats { found.push(:repeated_key(at, repeat)) }
+  found
+}
+
+pub fn find_all(survey: Survey, backups: Set<Size>, advice: [Advice]) -> List<Warning> {
+  claim every warning in result { is_founded(survey, advice, warning) }
 
   // No backup loads without a warning.
   claim every at in survey.order {
@@ -49,10 +68,12 @@ pub fn find_all(survey: Survey, backups: Set<Size>) -> List<Warning> {
       }
     }
 
-    if not it.document.bad_lines.is_empty() { found.push(:bad_lines(at)) }
-    if it.document.is_cut_at_nul { found.push(:cut_at_nul(at)) }
-    if it.document.cr_line is some(line) { found.push(:cr_in_line(at, line)) }
-    for repeat in it.document.repeats { found.push(:repeated_key(at, repeat)) }
+    found.append(about_text(at, it.document))
+  }
+
+  to_rename = Set.of(advice.filter_map(it => if it.remedy is :rename(_) { it.at } else { none }))
+  for at in survey.skipped() {
+    if to_rename.has(at) { found.append(about_text(at, survey.fragments[at].document)) }
   }
 
   found

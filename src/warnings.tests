@@ -1,7 +1,7 @@
 import ./helpers { entry, file, survey_of }
 
 fn about_names(names: [Str]) -> List<Warning> {
-  find_all(survey_of(names.map(name => entry(0, name))), Set())
+  find_all(survey_of(names.map(name => entry(0, name))), Set(), [])
 }
 
 expect about_names(["20-a.conf", "100-b.conf"]) == [:misleading_numbers(1, 0)]
@@ -9,7 +9,13 @@ expect about_names(["9-a.conf", "10-b.conf"]) == [:misleading_numbers(1, 0)]
 expect about_names(["2.conf", "100000000000000000000000.conf"]) == [:misleading_numbers(1, 0)]
 expect about_names(["009-a.conf", "10-b.conf", "10-c.conf", "d.conf"]) == []
 
-test "only a fragment that loads gets a warning" {
+test "with no rename suggested, only a file that loads gets a warning" {
   it = survey_of([file(0, "a.conf", "oops\n\0"), file(0, "b.txt", "oops\n\0")])
-  expect find_all(it, Set.of([0, 1])) == [:loaded_backup(0), :bad_lines(0), :cut_at_nul(0)]
+  expect find_all(it, Set.of([0, 1]), []) == [:loaded_backup(0), :bad_lines(0), :cut_at_nul(0)]
+}
+
+test "a reason for having no rename brings no warning about the text" {
+  it = survey_of([file(0, "a.txt", "x=1\nx=2\noops\n#\r#\0")])
+  refusal = Advice { at: 0, remedy: each(:is_linked(0), :uncertain, :no_name) }
+  expect find_all(it, Set(), [refusal]) == []
 }

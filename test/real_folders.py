@@ -138,6 +138,26 @@ def names_followed(path):
     return found
 
 
+def text_warnings(path):
+    name, document = quote(path), document_in(path)
+    if document.bad_lines:
+        first, *rest = document.bad_lines
+        others = f", like {len(rest)} other{'s' * (len(rest) > 1)}" if rest else ""
+        yield (f"{name}:{first} isn't a setting, a heading or a comment, "
+               f"so it's ignored{others}")
+    if document.is_cut_at_nul:
+        yield f"{name} is only read up to a NUL byte. It may be damaged, or in UTF-16"
+    for number in document.cr_lines[:1]:
+        yield f"{name}:{number} has a CR in the middle, which doesn't end a line"
+    warned = set()
+    for number, key, value in document.assignments:
+        last_value, last_number = document.settings[key]
+        if value != last_value and key not in warned:
+            warned.add(key)
+            yield (f"{name}:{number} sets {key} to {value}, "
+                   f"but line {last_number} replaces that with {last_value}")
+
+
 class Loader:
     """Loads the folders as they are now, by the rules in README.md."""
 
@@ -198,7 +218,7 @@ class Loader:
     def is_backup(self, path):
         return path.endswith((b"~", b".old.conf"))
 
-    def warning_lines(self):
+    def warning_lines(self, renamed):
         for path, following in zip(self.order, [*self.order[1:], b""]):
             name, document = quote(path), document_in(path)
             if self.is_backup(path):
@@ -209,22 +229,10 @@ class Loader:
             if all(numbers) and int(numbers[0][0]) > int(numbers[1][0]):
                 yield (f"{name} loads before {quote(following)}, "
                        "since names are compared byte by byte")
-            if document.bad_lines:
-                first, *rest = document.bad_lines
-                others = f", like {len(rest)} other{'s' * (len(rest) > 1)}" if rest else ""
-                yield (f"{name}:{first} isn't a setting, a heading or a comment, "
-                       f"so it's ignored{others}")
-            if document.is_cut_at_nul:
-                yield f"{name} is only read up to a NUL byte. It may be damaged, or in UTF-16"
-            for number in document.cr_lines[:1]:
-                yield f"{name}:{number} has a CR in the middle, which doesn't end a line"
-            warned = set()
-            for number, key, value in document.assignments:
-                last_value, last_number = document.settings[key]
-                if value != last_value and key not in warned:
-                    warned.add(key)
-                    yield (f"{name}:{number} sets {key} to {value}, "
-                           f"but line {last_number} replaces that with {last_value}")
+            yield from text_warnings(path)
+        for path in self.reasons:
+            if path in renamed:
+                yield from text_warnings(path)
 
     def is_likely_fix(self, path):
         """Says whether a neglected fragment gets a suggestion without --all, by NOTES.md."""
@@ -336,8 +344,10 @@ def check(rules, for_all, folders=FOLDERS):
     expect_equal(cells(rf"{WORD}  +(.*)", report["Skipped"]),
                  [(quote(path), reason) for path, reason in loader.reasons.items()])
     expect_equal(report["Final"], list(loader.final_lines()))
-    expect_equal(report["Warnings"], list(loader.warning_lines()))
     has_advice = check_advice(report["Suggested"], loader, for_all)
+    commands = [re.match(f"mv -i -- {WORD}", line) for line in report["Suggested"]]
+    renamed = [unquote(command[1]) for command in commands if command]
+    expect_equal(report["Warnings"], list(loader.warning_lines(renamed)))
     expect_equal(exit_code, 1 if has_advice or report["Warnings"] else 0)
 
 
