@@ -420,3 +420,16 @@ test "skipped fragments get all four warnings about text, in the order of Skippe
     ]
   })
 }
+
+test "a broken link under a name that should load gets a warning" with scenarios {
+  with_files([("factory/20-gnss.conf", "gnss.mask = 5\n")], () => {
+    io.make_folders("vessel")
+    file_details.make_symlink(each("gone", "50-mask.conf"), "vessel/50-mask.conf")
+    file_details.make_symlink("gone", "factory/50-mask.conf")
+    file_details.make_symlink("gone", "vessel/60-rate.txt")
+    file_details.make_symlink("/dev/null", "vessel/70-log.conf")
+    expect section("Warnings")
+      == ["vessel/50-mask.conf is a broken link, so nothing loads under that name"]
+    expect run_command("factory vessel").exit_code == 1
+  })
+}

@@ -265,6 +265,7 @@ fn Report.warning_line(self, warning: Warning) -> Text {
     :repeated_key(at, it) =>
       "{@path(at)}:{it.first.line} sets {show.name(it.key)} to {show.value(it.first.value)}, "
         + "but line {it.last.line} replaces that with {show.value(it.last.value)}"
+    :broken_link(at) => "{@path(at)} is a broken link, so nothing loads under that name"
   }
 }
 

@@ -1,7 +1,8 @@
-// Finds what's surprising about the fragments that load, or that would after a suggested rename.
+// Finds what's surprising about the fragments that load, or that look as if they were meant to.
 import ./advice { Advice }
 import ./document { Document, Repeat }
 import ./fragment
+import ./loader
 import ./survey { Survey }
 
 pub type Warning =
@@ -11,11 +12,19 @@ pub type Warning =
   | cut_at_nul(at: Size)
   | cr_in_line(at: Size, line: Size)
   | repeated_key(at: Size, Repeat)
+  | broken_link(at: Size)
 
 // The fragment loads, or would after a rename that's suggested.
 pub spec fn text_matters(survey: Survey, advice: [Advice], at: Size) -> Bool {
   at < survey.fragments.size
     and (survey.order.has(at) or any it in advice { it.at == at and it.remedy is :rename(_) })
+}
+
+// It's a broken link with an accepted name and no namesake in a higher folder.
+pub spec fn is_dead_end(survey: Survey, at: Size) -> Bool {
+  at < survey.fragments.size
+    and survey.fragments[at].kind is :broken_link
+    and loader.opens(survey.rules, survey.fragments, survey.fragments[at])
 }
 
 // The warning is about fragments that it may be about, and the trouble that it tells of is there.
@@ -31,6 +40,7 @@ pub spec fn is_founded(survey: Survey, advice: [Advice], warning: Warning) -> Bo
       text_matters(survey, advice, at) and survey.fragments[at].document.cr_line == line
     :repeated_key(at, repeat) =>
       text_matters(survey, advice, at) and survey.fragments[at].document.repeats.has(repeat)
+    :broken_link(at) => is_dead_end(survey, at)
   }
 }
 
@@ -73,7 +83,11 @@ pub fn find_all(survey: Survey, backups: Set<Size>, advice: [Advice]) -> List<Wa
 
   to_rename = Set.of(advice.filter_map(it => if it.remedy is :rename(_) { it.at } else { none }))
   for at in survey.skipped() {
-    if to_rename.has(at) { found.append(about_text(at, survey.fragments[at].document)) }
+    it = survey.fragments[at]
+    if to_rename.has(at) { found.append(about_text(at, it.document)) }
+    if it.kind is :broken_link and survey.verdicts[at] is :not_loadable {
+      found.push(:broken_link(at))
+    }
   }
 
   found

@@ -19,3 +19,13 @@ test "a reason for having no rename brings no warning about the text" {
   refusal = Advice { at: 0, remedy: each(:is_linked(0), :uncertain, :no_name) }
   expect find_all(it, Set(), [refusal]) == []
 }
+
+test "a broken link gets a warning only where the loader would open it" {
+  link = entry(1, "a.conf", :broken_link)
+  expect find_all(survey_of([link, entry(0, "a.conf")]), Set(), []) == [:broken_link(0)]
+  expect find_all(survey_of([link, entry(2, "a.conf", each(:file, :null_link))]), Set(), []) == []
+  expect find_all(survey_of([entry(0, each("a.txt", ".a.conf"), :broken_link)]), Set(), []) == []
+
+  other = entry(0, "a.conf", each(:null_link, :folder, :special, :unreadable("no")))
+  expect find_all(survey_of([other]), Set(), []) == []
+}

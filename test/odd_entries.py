@@ -75,6 +75,7 @@ def check_chain(rng):
 
     report, before = survey("vessel"), what_is("vessel/z.conf")
     assert re.search(f"vessel/z.conf +{before}\n", report), report
+    assert ("vessel/z.conf is a broken link," in report) == (before == "a broken link"), report
     if before != "in effect":
         os.rename(*re.search(r"mv -i -- (vessel/fix.txt) (\S+)", report).groups())
         assert what_is("vessel/z.conf") == before, report

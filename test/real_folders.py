@@ -41,7 +41,7 @@ WORD = r"(\$'(?:[^'\\]|\\.)*'|'[^']*'|[^\s']+)"
 PHRASES = [
     "hidden by", "disabled by", "it's also", "partly overridden", "overrides", "this also lets",
     "depends on its name", "starts with a dot", "backup copy", "loads before", "isn't a setting",
-    "NUL byte", "--all adds", "has a CR", "replaces that",
+    "NUL byte", "--all adds", "has a CR", "replaces that", "nothing loads",
 ]
 
 
@@ -230,9 +230,11 @@ class Loader:
                 yield (f"{name} loads before {quote(following)}, "
                        "since names are compared byte by byte")
             yield from text_warnings(path)
-        for path in self.reasons:
+        for path, reason in self.reasons.items():
             if path in renamed:
                 yield from text_warnings(path)
+            if reason == "a broken link":
+                yield f"{quote(path)} is a broken link, so nothing loads under that name"
 
     def is_likely_fix(self, path):
         """Says whether a neglected fragment gets a suggestion without --all, by NOTES.md."""

@@ -32,7 +32,16 @@ ln -s /dev/zero vessel/60-zero.conf
 : > "vessel/$(printf '70-\377\033.conf')"
 truncate -s 50G vessel/firmware.bin
 
-expect_exit 0 "$PROGRAM" factory vessel temporary
+expect_exit 1 "$PROGRAM" factory vessel temporary
+sed -n '/^Warnings$/,$p' out > rest
+diff - rest << 'END'
+Warnings
+  vessel/20-dangling.conf is a broken link, so nothing loads under that name
+  vessel/30-loop.conf is a broken link, so nothing loads under that name
+
+Suggested renames, each taken by itself
+  (--all adds 5 more, for what looks like defaults, backups, prose or data)
+END
 expect_text out 'disabled by vessel/10-null.conf, a link to /dev/null'
 expect_text out 'hidden by its namesake vessel/20-dangling.conf, a broken link'
 expect_text out 'hidden by its namesake vessel/30-loop.conf, a broken link'
@@ -40,6 +49,10 @@ expect_text out 'hidden by its namesake vessel/40-pipe.conf, a pipe, a socket or
 grep -q '^  vessel/60-zero.conf  *a pipe, a socket or a device$' out
 expect_text out 'outside = yes  (vessel/50-outside.conf:1)'
 expect_text out "\$'vessel/70-\\xff\\x1b.conf'  sets nothing"
+
+# With the broken links gone, none of the other odd entries needs attention.
+rm vessel/20-dangling.conf vessel/30-loop.conf
+expect_exit 0 "$PROGRAM" factory vessel temporary
 
 # A backslash is an ordinary byte in a name.
 mkdir odd
