@@ -192,4 +192,17 @@ proof fn promising_name_works(before: Survey, after: Survey, at: Size, name: Nam
   claim takes_effect(after, at)
 
   only_namesakes_are_affected(before, after, at, name)
+
+  // Whatever now has the last word on one of its keys is the fragment itself, or had it before.
+  prove every key, _ in before.fragments[at].document.settings {
+    after.finals.get(key) is some(final)
+      and (final.source == at
+        or (before.order.has(final.source) and name < before.fragments[final.source].name))
+  }
+
+  prove every key, _ in before.fragments[at].document.settings {
+    if after.finals.get(key) is some(final) and final.source != at {
+      before.finals.get(key) is some(had) and had.source == final.source
+    }
+  }
 }

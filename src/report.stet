@@ -17,6 +17,16 @@ pub type Report {
 }
   claim fragment.fit_together(@folders, @survey.fragments)
   claim every warning in @warnings { warnings.is_founded(@survey, @advice, warning) }
+  // Nothing loads, or is offered a rename, with trouble in its text that the report keeps quiet.
+  claim every at, it in @survey.fragments {
+    if warnings.text_matters(@survey, @advice, at) {
+      warnings.tells_trouble(@warnings, at, it.document)
+    }
+  }
+  // A broken link that the loader would open has a warning.
+  claim every at, _ in @survey.fragments {
+    if warnings.is_dead_end(@survey, at) { @warnings.has(:broken_link(at)) }
+  }
   // The advice is about this survey, and it's right.
   claim every it in @advice { advice.is_right(@survey, it.at, it.remedy) }
   claim advice.has_no_repeats(@advice)

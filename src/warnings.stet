@@ -27,21 +27,33 @@ pub spec fn is_dead_end(survey: Survey, at: Size) -> Bool {
     and loader.opens(survey.rules, survey.fragments, survey.fragments[at])
 }
 
+spec fn is_true_of_text(survey: Survey, at: Size, warning: Warning) -> Bool {
+  at < survey.fragments.size and match warning {
+    :bad_lines(of) => of == at and survey.fragments[at].document.bad_lines.size > 0
+    :cut_at_nul(of) => of == at and survey.fragments[at].document.is_cut_at_nul
+    :cr_in_line(of, line) => of == at and survey.fragments[at].document.cr_line == line
+    :repeated_key(of, repeat) => of == at and survey.fragments[at].document.repeats.has(repeat)
+    :loaded_backup(_) | :misleading_numbers(_, _) | :broken_link(_) => false
+  }
+}
+
 // The warning is about fragments that it may be about, and the trouble that it tells of is there.
 pub spec fn is_founded(survey: Survey, advice: [Advice], warning: Warning) -> Bool {
   match warning {
     :loaded_backup(at) => survey.order.has(at)
     :misleading_numbers(earlier, later) => survey.order.has(earlier) and survey.order.has(later)
-    :bad_lines(at) =>
-      text_matters(survey, advice, at) and survey.fragments[at].document.bad_lines.size > 0
-    :cut_at_nul(at) =>
-      text_matters(survey, advice, at) and survey.fragments[at].document.is_cut_at_nul
-    :cr_in_line(at, line) =>
-      text_matters(survey, advice, at) and survey.fragments[at].document.cr_line == line
-    :repeated_key(at, repeat) =>
-      text_matters(survey, advice, at) and survey.fragments[at].document.repeats.has(repeat)
+    :bad_lines(at) | :cut_at_nul(at) | :cr_in_line(at, _) | :repeated_key(at, _) =>
+      text_matters(survey, advice, at) and is_true_of_text(survey, at, warning)
     :broken_link(at) => is_dead_end(survey, at)
   }
+}
+
+// Whatever is wrong with the text of the fragment at `at`, there's a warning for it.
+pub spec fn tells_trouble(warnings: [Warning], at: Size, document: Document) -> Bool {
+  (document.bad_lines.is_empty() or warnings.has(:bad_lines(at)))
+    and (not document.is_cut_at_nul or warnings.has(:cut_at_nul(at)))
+    and (if document.cr_line is some(line) { warnings.has(:cr_in_line(at, line)) })
+    and every repeat in document.repeats { warnings.has(:repeated_key(at, repeat)) }
 }
 
 // Compares two runs of digits as numbers, however long they are.
@@ -50,7 +62,12 @@ fn is_greater(a: [u8], b: [u8]) -> Bool {
   (left.size, left) > (right.size, right)
 }
 
-fn about_text(at: Size, document: Document) -> List<Warning> {
+fn about_text(survey: Survey, at: Size) -> List<Warning> {
+  proved require at < survey.fragments.size
+  claim tells_trouble(result, at, survey.fragments[at].document)
+  claim every warning in result { is_true_of_text(survey, at, warning) }
+
+  document = survey.fragments[at].document
   var found = List<Warning>()
   if not document.bad_lines.is_empty() { found.push(:bad_lines(at)) }
   if document.is_cut_at_nul { found.push(:cut_at_nul(at)) }
@@ -67,8 +84,24 @@ pub fn find_all(survey: Survey, backups: Set<Size>, advice: [Advice]) -> List<Wa
     if backups.has(at) { result.has(:loaded_backup(at)) }
   }
 
+  // No trouble in a text is kept quiet if the fragment loads, or is offered a rename.
+  claim every at, it in survey.fragments {
+    if text_matters(survey, advice, at) { tells_trouble(result, at, it.document) }
+  }
+
+  // Nor is a broken link that the loader would open.
+  claim every at, _ in survey.fragments {
+    if is_dead_end(survey, at) { result.has(:broken_link(at)) }
+  }
+
   var found = List<Warning>()
   for index, at in survey.order {
+    invariant every warning in found { is_founded(survey, advice, warning) }
+    invariant every done in survey.order[..index] {
+      tells_trouble(found, done, survey.fragments[done].document)
+        and if backups.has(done) { found.has(:loaded_backup(done)) }
+    }
+
     it = survey.fragments[at]
     if backups.has(at) { found.push(:loaded_backup(at)) }
     if survey.order.get(index + 1) is some(next) {
@@ -78,13 +111,25 @@ pub fn find_all(survey: Survey, backups: Set<Size>, advice: [Advice]) -> List<Wa
       }
     }
 
-    found.append(about_text(at, it.document))
+    found.append(about_text(survey, at))
   }
 
   to_rename = Set.of(advice.filter_map(it => if it.remedy is :rename(_) { it.at } else { none }))
-  for at in survey.skipped() {
+  skipped = survey.skipped()
+  for index, at in skipped {
+    invariant every warning in found { is_founded(survey, advice, warning) }
+    invariant every done in survey.order {
+      tells_trouble(found, done, survey.fragments[done].document)
+        and if backups.has(done) { found.has(:loaded_backup(done)) }
+    }
+
+    invariant every done in skipped[..index] {
+      (if to_rename.has(done) { tells_trouble(found, done, survey.fragments[done].document) })
+        and if is_dead_end(survey, done) { found.has(:broken_link(done)) }
+    }
+
     it = survey.fragments[at]
-    if to_rename.has(at) { found.append(about_text(at, it.document)) }
+    if to_rename.has(at) { found.append(about_text(survey, at)) }
     if it.kind is :broken_link and survey.verdicts[at] is :not_loadable {
       found.push(:broken_link(at))
     }
