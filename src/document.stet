@@ -33,23 +33,120 @@ fn parse_line(raw: [u8]) -> Line {
   if key.is_empty() { :bad } else { :setting(key.trim(), value.trim()) }
 }
 
+// A line that sets a key, with the heading above it taken into account.
+spec data Setting { key: [u8], value: [u8], line: Int }
+
+spec fn lines_in(contents: [u8]) -> [[u8]] {
+  text = contents.cut(0).0
+  (text.strip_prefix(byte_order_mark) else text).split('\n').remaining()
+}
+
+// What goes in front of a key that comes after these lines.
+spec fn prefix_after(lines: [[u8]]) -> [u8] {
+  last = lines.last() else return []
+  :heading(section) = parse_line(last) else return prefix_after(lines[..lines.size - 1])
+  if section.is_empty() { [] } else { section + ['.'] }
+}
+
+spec fn settings_in(lines: [[u8]]) -> [Setting] {
+  last = lines.last() else return []
+  above = lines[..lines.size - 1]
+  :setting(key, value) = parse_line(last) else return settings_in(above)
+  settings_in(above) + [Setting { key: prefix_after(above) + key, value, line: lines.size }]
+}
+
+spec fn is_written(written: [Setting], key: Key, assignment: Assignment) -> Bool {
+  any it in written {
+    it.key == key and it.value == assignment.value and it.line == assignment.line
+  }
+}
+
+// Both lines are there. No later one sets the key, and no earlier one differs from the last.
+spec fn is_true_repeat(written: [Setting], repeat: Repeat) -> Bool {
+  is_written(written, repeat.key, repeat.first)
+    and is_written(written, repeat.key, repeat.last)
+    and repeat.first.value != repeat.last.value
+    and every it in written {
+      if it.key == repeat.key {
+        it.line <= repeat.last.line
+          and (it.line >= repeat.first.line or it.value == repeat.last.value)
+      }
+    }
+}
+
+// Each key that's given two different values is listed once, with its true lines, and no other is.
+spec fn lists_repeats(repeats: [Repeat], written: [Setting]) -> Bool {
+  repeats.all_distinct(repeat => repeat.key)
+    and (every repeat in repeats { is_true_repeat(written, repeat) })
+    and every a in written {
+      every b in written {
+        if a.key == b.key and a.value != b.value {
+          any repeat in repeats { repeat.key == a.key }
+        }
+      }
+    }
+}
+
 // What a fragment has given each key so far.
 type History {
   last: Map<Key, Assignment> = Map(),
   // Of the lines that were replaced, the first, and the first with another value. Whatever the last
   // value is, one of these is the first to differ from it, so even a long log needs no more.
   replaced: Map<Key, List<Assignment>> = Map(),
+  written: ProofOnly<List<Setting>> = proof_only([]),
+}
+  claim every key, last in @last { is_written(@written, key, last) }
+  claim every key, earlier in @replaced {
+    @last.has(key)
+      and 1 <= earlier.size <= 2
+      and (earlier.size == 1 or earlier[0].value != earlier[1].value)
+      and every it in earlier { is_written(@written, key, it) }
+  }
+  // Each line is its key's last, or comes before that and is accounted for.
+  claim every it in @written {
+    @last.get(it.key) is some(last)
+      and if it.line >= last.line {
+        it.line == last.line and it.value == last.value
+      } else {
+        @replaced.get(it.key) is some(earlier) and stands_for(earlier, it)
+      }
+  }
+
+// The line is no earlier than the first that's kept, nor than the second if its value is another.
+spec fn stands_for(earlier: [Assignment], it: Setting) -> Bool {
+  earlier.size > 0
+    and earlier[0].line <= it.line
+    and (it.value == earlier[0].value or (earlier.size > 1 and earlier[1].line <= it.line))
 }
 
 fn History.assign(edit self, key: Key, take assignment: Assignment) {
+  proved require every it in @written { it.line < assignment.line }
+  claim @written
+    == old @written + [Setting { key, value: old assignment.value, line: old assignment.line }]
+
+  @written =
+    proof_only(@written + [Setting { key, value: assignment.value, line: assignment.line }])
   had = @last.put(key, assignment) else return
   edit earlier = @replaced.get_or_insert(key, [])
   if earlier.size < 2 and earlier.all(it => it.value != had.value) { earlier.push(had) }
 }
 
 fn History.repeats(self) -> List<Repeat> {
+  claim lists_repeats(result, @written)
+
   var repeats = List<Repeat>()
   for key, last in @last {
+    invariant repeats.all_distinct(repeat => repeat.key)
+    invariant every repeat in repeats {
+      not _rest.has(repeat.key) and is_true_repeat(@written, repeat)
+    }
+
+    invariant every it in @written {
+      if not _rest.has(it.key) and it.value != @last[it.key].value {
+        any repeat in repeats { repeat.key == it.key }
+      }
+    }
+
     earlier = @replaced.get(key) else continue
     first = earlier.first_where(it => it.value != last.value) else continue
     repeats.push(Repeat { key, first, last })
@@ -61,10 +158,18 @@ fn History.repeats(self) -> List<Repeat> {
 
 // The text ends at its first NUL byte, so a caller needn't read past that.
 pub fn parse(contents: [u8]) -> Document {
+  claim lists_repeats(result.repeats, settings_in(lines_in(contents)))
+
+  spec lines = lines_in(contents)
   (text, after_nul) = contents.cut(0)
   var document = Document { is_cut_at_nul: after_nul is not none }, prefix = List<u8>(), line = 0
   var history = History {}
   for raw in (text.strip_prefix(byte_order_mark) else text).split('\n') {
+    invariant line <= lines.size and _rest.remaining() == lines[line..]
+    invariant prefix == prefix_after(lines[..line])
+    invariant history.written == settings_in(lines[..line])
+    invariant every it in history.written { it.line <= line }
+
     line += 1
     if document.cr_line is none and raw.trim().has('\r') { document.cr_line = line }
     match parse_line(raw) {
