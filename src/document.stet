@@ -41,6 +41,21 @@ spec fn lines_in(contents: [u8]) -> [[u8]] {
   (text.strip_prefix(byte_order_mark) else text).split('\n').remaining()
 }
 
+// `line` is the first with a CR that isn't white space at an end, and is none if no line has one.
+spec fn is_first_with_cr(lines: [[u8]], line: Size?) -> Bool {
+  match line {
+    some(number) => 1 <= number <= lines.size
+      and lines[number - 1].trim().has('\r')
+      and every at in 0..number - 1 { not lines[at].trim().has('\r') }
+    none => every it in lines { not it.trim().has('\r') }
+  }
+}
+
+spec fn lists_bad_lines(numbers: [Size], lines: [[u8]]) -> Bool {
+  (every number in numbers { 1 <= number <= lines.size })
+    and every at, it in lines { numbers.has(at + 1) == (parse_line(it) is :bad) }
+}
+
 // What goes in front of a key that comes after these lines.
 spec fn prefix_after(lines: [[u8]]) -> [u8] {
   last = lines.last() else return []
@@ -160,6 +175,11 @@ fn History.repeats(self) -> List<Repeat> {
 pub fn parse(contents: [u8]) -> Document {
   claim lists_repeats(result.repeats, settings_in(lines_in(contents)))
 
+  // The other kinds of trouble are noted just when they're in the text.
+  claim result.is_cut_at_nul == contents.has(0)
+  claim is_first_with_cr(lines_in(contents), result.cr_line)
+  claim lists_bad_lines(result.bad_lines, lines_in(contents))
+
   spec lines = lines_in(contents)
   (text, after_nul) = contents.cut(0)
   var document = Document { is_cut_at_nul: after_nul is not none }, prefix = List<u8>(), line = 0
@@ -169,6 +189,8 @@ pub fn parse(contents: [u8]) -> Document {
     invariant prefix == prefix_after(lines[..line])
     invariant history.written == settings_in(lines[..line])
     invariant every it in history.written { it.line <= line }
+    invariant is_first_with_cr(lines[..line], document.cr_line)
+    invariant lists_bad_lines(document.bad_lines, lines[..line])
 
     line += 1
     if document.cr_line is none and raw.trim().has('\r') { document.cr_line = line }
