@@ -188,7 +188,6 @@ pub fn parse(contents: [u8]) -> Document {
     invariant line <= lines.size and _rest.remaining() == lines[line..]
     invariant prefix == prefix_after(lines[..line])
     invariant history.written == settings_in(lines[..line])
-    invariant every it in history.written { it.line <= line }
     invariant is_first_with_cr(lines[..line], document.cr_line)
     invariant lists_bad_lines(document.bad_lines, lines[..line])
 

@@ -76,7 +76,6 @@ pub fn Survey.skipped(self) -> List<Size> {
 
   var positions = List<Size>()
   for at, verdict in @verdicts {
-    invariant positions.all_distinct(each => each)
     invariant every done in positions { done < at and @verdicts[done] is not :loaded }
 
     if verdict is not :loaded { positions.push(at) }
