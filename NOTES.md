@@ -14,7 +14,10 @@ None.
 8. A loaded fragment that gives one key two different values always gets a warning, and the lines and
    values that it names are true.
 9. A rename is never suggested for a fragment with trouble in its text unless the same report warns
-   of that trouble.
+   of that trouble. The same goes for every fragment that a plan makes load.
+10. Run in order, a plan's commands overwrite nothing, and change exactly the settings listed.
+11. After a plan, just the ranked fragments load, and each key has the value of the one that decides it.
+12. After a plan, a plain `--plan` has no commands.
 
 ## Other rules that a user would notice
 **Folders**
@@ -41,8 +44,8 @@ None.
   or more digits count as a date, with or without separators.
 - Two neighbors in the load order get a warning if the first starts with the greater number.
 - Four warnings are about a fragment's text: an ignored line, a NUL, a CR and a repeated key. A
-  fragment gets them if it loads, or if this report suggests a rename for it, and not otherwise. They
-  give its present path, and don't look past a NUL.
+  fragment gets them if it loads, if this report suggests a rename for it or if the plan makes it
+  load, and not otherwise. They give its present path, and don't look past a NUL.
 - The CR warning is for the first line, even a comment, that has a CR left once the white space at
   its two ends is dropped.
 - Each key that a fragment gives different values gets one warning, even if a later fragment
@@ -55,14 +58,31 @@ None.
   the first line that each names.
 
 **Suggested renames**
-- A neglected fix is any fragment with a value that isn't final. Without `--all`, that leaves out
-  backups, badly named files that have a NUL byte or more senseless lines than settings, and
-  well-named fragments in the first folder that lose only to higher folders.
+- A neglected fix is any fragment with a value that isn't final. Without `--all`, that leaves out:
+  - backups
+  - files with an ignored name that have a NUL byte or more senseless lines than settings, or whose
+    name ends in `.disabled`, or in `.off` and any digits (in lower case)
+  - fragments that load and lose only to higher folders, going by where the final values come from
+  - fragments that a link to /dev/null disables, and those in the first folder that a namesake hides
 - A rename stays in its folder, and sorts after the fragments that win over it. Its name isn't used
   in any folder, pointed to by a link there, or given in another suggestion.
 - None is suggested for a fragment that a link in these folders depends on. The rest of a chain that
   enters a folder that's denied can't be seen.
 - Each is worked out as if it were the only one, so survey again after making one.
+
+**Plans**
+- A PATH names the entry itself, and not what it links to. It may end in a slash only if it's a
+  folder. Two spellings of one entry count as giving it twice, and so does giving it to both options.
+- A name is taken if it's used in any folder, pointed to by a link there, or given earlier in the
+  plan. That goes for retiring too, so two namesakes become `.off` and `.off2`.
+- Rank goes by the present names, and so does what looks like a backup.
+- A link that's retired still depends on what it leads to, and a loop depends on itself.
+- A folder isn't retired if the way from a link, or to a surveyed folder, goes through it. Nor does
+  it get a name that such a way goes through.
+- `ln -s` follows only a rename that would let a namesake load, so not one that uncovers a broken
+  link, a folder or another link to /dev/null. It doesn't excuse an unreadable namesake, which the
+  loader could open between the two commands.
+- A refusal gives only the first reason that's found.
 
 **Output**
 - Paths and keys are spelled as bash reads them, with every byte beyond ASCII escaped. A value is
