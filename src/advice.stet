@@ -60,10 +60,12 @@ pub spec fn covers(advice: [Advice], at: Size) -> Bool {
   any it in advice { it.at == at }
 }
 
-// A namesake masks the fragment, or it loads and only loses to higher folders.
-pub spec fn is_replaced_from_above(survey: Survey, at: Size) -> Bool {
+// A link to /dev/null disables the fragment, or it loads and only loses to higher folders, or it's
+// a default that a namesake hides.
+pub spec fn is_replaced_from_above(survey: Survey, at: Size, first_layer: Size) -> Bool {
   at < survey.fragments.size and match survey.verdicts[at] {
-    :disabled(_) | :hidden(_) => true
+    :disabled(_) => true
+    :hidden(_) => survey.fragments[at].layer == first_layer
     :loaded => every key, final in survey.finals {
       if is_unmet(survey, at, key) {
         survey.fragments[final.source].layer > survey.fragments[at].layer
@@ -80,18 +82,26 @@ pub spec fn is_ignored_data(survey: Survey, at: Size) -> Bool {
     and survey.fragments[at].document.is_cut_at_nul
 }
 
-spec fn is_plainly_no_fix(survey: Survey, at: Size, first_layer: Size) -> Bool {
-  is_ignored_data(survey, at)
-    or (is_replaced_from_above(survey, at) and survey.fragments[at].layer == first_layer)
+// The loader ignores the file for its name, which says that it's meant to.
+pub spec fn is_switched_off(survey: Survey, at: Size) -> Bool {
+  at < survey.fragments.size
+    and not loader.has_good_name(survey.rules, survey.fragments[at].name)
+    and has_off_ending(survey.fragments[at].name)
 }
 
-// It's above the first folder, has no more lines that make no sense than it has settings, and isn't
-// binary data.
+pub spec fn is_plainly_no_fix(survey: Survey, at: Size, first_layer: Size) -> Bool {
+  is_ignored_data(survey, at)
+    or is_switched_off(survey, at)
+    or is_replaced_from_above(survey, at, first_layer)
+}
+
+// It's above the first folder, has no more lines that make no sense than it has settings, isn't
+// binary data, and wasn't switched off or replaced from above.
 pub spec fn is_plainly_a_fix(survey: Survey, at: Size, first_layer: Size) -> Bool {
   at < survey.fragments.size
     and survey.fragments[at].layer > first_layer
     and survey.fragments[at].document.bad_lines.size <= survey.fragments[at].document.settings.size
-    and not is_ignored_data(survey, at)
+    and not is_plainly_no_fix(survey, at, first_layer)
 }
 
 spec fn has_every_name(taken: Set<Name>, fragments: [Fragment]) -> Bool {
@@ -100,18 +110,25 @@ spec fn has_every_name(taken: Set<Name>, fragments: [Fragment]) -> Bool {
   }
 }
 
+// The name ends in .disabled, or in .off and any digits.
+fn has_off_ending(name: [u8]) -> Bool {
+  (_, some(ending)) = name.cut_last('.') else return false
+  ending == "disabled".bytes
+    or (ending.strip_prefix("off") is some(number) and number.all(byte => byte.is_digit()))
+}
+
 // Whether a fragment that doesn't take effect was probably meant to.
 fn is_likely_fix(survey: Survey, at: Size, first_layer: Size) -> Bool {
   it = survey.fragments[at]
   match survey.verdicts[at] {
     // A README may well have a line or two that reads as a setting, and so may binary data.
-    :wrong_ending | :dotfile =>
-      it.document.bad_lines.size <= it.document.settings.size and not it.document.is_cut_at_nul
+    :wrong_ending | :dotfile => it.document.bad_lines.size <= it.document.settings.size
+      and not it.document.is_cut_at_nul
+      and not has_off_ending(it.name)
     // The first folder has the defaults, which are there for higher folders to replace.
-    :disabled(_) | :hidden(_) => it.layer > first_layer
-    :loaded => it.layer > first_layer
-      or survey.rivals(at).any(rival => survey.fragments[rival].layer == first_layer)
-    :not_loadable => false
+    :hidden(_) => it.layer > first_layer
+    :loaded => survey.rivals(at).any(rival => survey.fragments[rival].layer <= it.layer)
+    :disabled(_) | :not_loadable => false
   }
 }
 
@@ -158,7 +175,7 @@ fn names_in_use(fragments: [Fragment]) -> Set<Name> {
   taken
 }
 
-// With `for_all`, this also covers backups, replaced defaults, prose and binary data.
+// With `for_all`, this also covers what doesn't look like a fix.
 pub fn suggest(
   survey: Survey,
   first_layer: Size,
@@ -178,7 +195,7 @@ pub fn suggest(
     }
   }
 
-  // Neither a replaced default nor binary data is taken for a fix.
+  // What was replaced from above or switched off isn't taken for a fix, and nor is binary data.
   claim every it in result { for_all or not is_plainly_no_fix(survey, it.at, first_layer) }
 
   var taken = names_in_use(survey.fragments), found = List<Advice>()

@@ -20,7 +20,7 @@ test "each kind of neglected fix gets a name" {
   expect advice_on([file(1, "50-a.txt", "x=2")]) == ["0: 50-a.conf"]
   expect advice_on([file(1, ".50-a.conf", "x=2")]) == ["0: 50-a.conf"]
   expect advice_on([file(1, "50-a.conf", "x=2"), file(2, "50-a.conf", "x=1")]) == ["0: 51-a.conf"]
-  expect advice_on([file(1, "50-a.conf", "x=2"), entry(2, "50-a.conf", :null_link)])
+  expect advice_on([file(1, "50-a.conf", "x=2"), entry(2, "50-a.conf", :broken_link)])
     == ["0: 50-a-2.conf"]
   expect advice_on([file(each(0, 1), "100-a.conf", "x=2"), file(0, "20-b.conf", "x=1")])
     == ["0: 21-a.conf"]
@@ -50,6 +50,36 @@ test "defaults, backups and prose get a name only on request" {
   fragments: List<Fragment> = [loser, file(1, "50-a.conf", "x=2")]
   expect advice_on(fragments) == []
   expect advice_on(fragments, for_all: true).size == 1
+}
+
+test "what a higher folder overrides or disables gets a name only on request" {
+  overridden: List<Fragment> = [file(1, "50-a.conf", "x=2"), file(2, "60-b.conf", "x=1")]
+  expect advice_on(overridden) == []
+  expect advice_on(overridden, for_all: true) == ["0: 61-a.conf"]
+
+  disabled: List<Fragment> = [file(1, "50-a.conf", "x=2"), entry(2, "50-a.conf", :null_link)]
+  expect advice_on(disabled) == []
+  expect advice_on(disabled, for_all: true) == ["0: 50-a-2.conf"]
+}
+
+test "a fix that also loses to its own folder or a lower one gets a name" {
+  fragments = [
+    file(1, "50-a.conf", "x=2\ny=2"),
+    file(2, "60-b.conf", "x=1"),
+    file(each(0, 1), "55-c.conf", "y=1"),
+  ]
+  expect advice_on(fragments) == ["0: 61-a.conf"]
+}
+
+test "a file that was switched off gets a name only on request" {
+  name = each("a.conf.disabled", "a.conf.off", "a.conf.off2", "a.conf.off007", ".a.off")
+  expect advice_on([file(1, name, "x=1")]) == []
+  expect advice_on([file(1, name, "x=1")], for_all: true) == ["0: a.conf"]
+}
+
+test "a name that only resembles a switched-off one is still taken for a fix" {
+  name = each("a.conf.off2x", "a.conf.disabled2", "a.conf.OFF", "a.conf-off", "off", "a.off.txt")
+  expect advice_on([file(1, name, "x=1")]).size == 1
 }
 
 test "a backup with a wrong ending isn't brought back to life" {

@@ -16,7 +16,7 @@ data Options {
   folders: Folders,       // the loader's folders, lowest priority first
   endings: List<Ending>,  // an ending that the loader accepts, in place of .conf
   dotfiles: Bool,         // the loader accepts names that start with a dot
-  all: Bool,              // also suggest renames for backups and replaced defaults
+  all: Bool,              // also suggest renames for what doesn't look like a fix
 }
 
 Options is cli.Cli { folders as "FOLDER", endings as "-e --ending TEXT" }

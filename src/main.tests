@@ -108,7 +108,7 @@ test "a suggested rename is a command, with the settings that it would change" w
       "    (this also lets factory/10-gnss.conf load, which the old name hides)",
       "    rate changes from 1 to 10",
       "    sbas is set to off",
-      "(--all adds 1 more, for what looks like defaults, backups, prose or data)",
+      "(--all adds 1 more, for what doesn't look like a fix)",
     ]
     expect run_command("factory vessel").exit_code == 1
     expect section("Suggested", "--all factory vessel").count(it => it.starts_with("mv ")) == 2
@@ -117,7 +117,7 @@ test "a suggested rename is a command, with the settings that it would change" w
     expect section("Suggested") == [
       "vessel/10-gnss.conf doesn't take effect, but no rename is suggested: "
         + "the link vessel/gnss.bak depends on its name",
-      "(--all adds 2 more, for what looks like defaults, backups, prose or data)",
+      "(--all adds 2 more, for what doesn't look like a fix)",
     ]
   })
 }
@@ -164,7 +164,7 @@ test "the defaults aren't taken for fixes when their folder is given twice" with
   with_files([("factory/10-a.conf", "x=1"), ("vessel/20-a.conf", "x=2")], () => {
     file_details.make_symlink("factory", "lib")
     expect section("Suggested", "lib factory vessel")
-      == ["(--all adds 1 more, for what looks like defaults, backups, prose or data)"]
+      == ["(--all adds 1 more, for what doesn't look like a fix)"]
     expect run_command("lib factory vessel").exit_code == 0
   })
 }
@@ -208,7 +208,7 @@ test "a fix at the top of a file gets a warning if a later line undoes it" with 
       temporary/60-fix.conf:1 has a CR in the middle, which doesn't end a line
 
     Suggested renames, each taken by itself
-      (--all adds 1 more, for what looks like defaults, backups, prose or data)
+      (--all adds 1 more, for what doesn't look like a fix)
     """
   expect_report(files, "factory vessel temporary", 1, report)
 }
@@ -331,7 +331,7 @@ test "trouble in a hidden default gets no warning while it gets no rename" with 
       (none)
 
     Suggested renames, each taken by itself
-      (--all adds 1 more, for what looks like defaults, backups, prose or data)
+      (--all adds 1 more, for what doesn't look like a fix)
     """
   expect_report(files, "factory vessel", 0, report)
 }
@@ -398,7 +398,7 @@ test "each fragment's warnings are together, and those of loaded ones come first
     Suggested renames, each taken by itself
       mv -i -- vessel/10-log.cfg vessel/10-log.conf
           log.level is set to debug
-      (--all adds 1 more, for what looks like defaults, backups, prose or data)
+      (--all adds 1 more, for what doesn't look like a fix)
     """
   expect_report(files, "factory vessel", 1, report)
 }
@@ -431,5 +431,64 @@ test "a broken link under a name that should load gets a warning" with scenarios
     expect section("Warnings")
       == ["vessel/50-mask.conf is a broken link, so nothing loads under that name"]
     expect run_command("factory vessel").exit_code == 1
+  })
+}
+
+test "folders that are in order get no suggestion" with scenarios {
+  files = [
+    ("factory/20-gnss.conf", "[gnss]\nmask = 5\nrate = 1\n"),
+    ("vessel/21-ship.conf", "gnss.mask = 15\ngnss.rate = 5\n"),
+    ("temporary/22-trial.conf", "gnss.rate = 10\n"),
+    ("temporary/70-mask.conf.off2", "gnss.mask = 0\n"),
+    ("vessel/40-log.conf.disabled", "log.level = debug\n"),
+  ]
+  report = """
+    Folders, lowest priority first
+      factory
+      vessel
+      temporary
+
+    Loaded, in order
+      1  factory/20-gnss.conf     overridden by vessel/21-ship.conf, temporary/22-trial.conf
+      2  vessel/21-ship.conf      partly overridden by temporary/22-trial.conf
+      3  temporary/22-trial.conf  in effect
+
+    Skipped
+      vessel/40-log.conf.disabled  doesn't end in .conf
+      temporary/70-mask.conf.off2  doesn't end in .conf
+
+    Final settings
+      gnss.mask = 15  (vessel/21-ship.conf:1)
+          overrides 5  (factory/20-gnss.conf:2)
+      gnss.rate = 10  (temporary/22-trial.conf:1)
+          overrides 5  (vessel/21-ship.conf:2)
+          overrides 1  (factory/20-gnss.conf:3)
+
+    Warnings
+      (none)
+
+    Suggested renames, each taken by itself
+      (--all adds 4 more, for what doesn't look like a fix)
+    """
+  expect_report(files, "factory vessel temporary", 0, report)
+}
+
+fn with_disabled_log(scene: fn()) {
+  files = [
+    ("factory/40-log.conf", "log.level = info\n"),
+    ("vessel/40-log.conf", "log.level = debug\n"),
+  ]
+  with_files(files, () => {
+    io.make_folders("temporary")
+    file_details.make_symlink("/dev/null", "temporary/40-log.conf")
+    scene()
+  })
+}
+
+test "what a link to /dev/null disables gets no suggestion" with scenarios {
+  with_disabled_log(() => {
+    expect section("Suggested", "factory vessel temporary")
+      == ["(--all adds 2 more, for what doesn't look like a fix)"]
+    expect run_command("factory vessel temporary").exit_code == 0
   })
 }

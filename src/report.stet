@@ -51,17 +51,11 @@ pub fn Report.new(take folders: List<Folder>, take survey: Survey, suggests_all:
     }
   }
 
-  // Unless it's asked to, it never suggests reviving a default that a higher folder has replaced.
+  // Unless it's asked to, it never suggests reviving what a higher folder has replaced, what was
+  // switched off, or binary data that the loader now ignores.
   claim every it in result.advice {
-    if not suggests_all
-        and fragment.is_first_folder(result.folders, result.survey.fragments[it.at].layer) {
-      not advice.is_replaced_from_above(result.survey, it.at)
-    }
-  }
-
-  // Nor does it suggest that the loader should read binary data that it now ignores.
-  claim every it in result.advice {
-    suggests_all or not advice.is_ignored_data(result.survey, it.at)
+    suggests_all
+      or not advice.is_plainly_no_fix(result.survey, it.at, fragment.first_layer(result.folders))
   }
 
   backups = backup.find_all(survey)
@@ -289,7 +283,7 @@ fn Report.suggestion_lines(self) -> List<Text> {
   everything = @survey.order + @survey.skipped()
   left_out = everything.count(at => not @survey.unmet_keys(at).is_empty()) - @advice.size
   if left_out > 0 {
-    lines.push("(--all adds {left_out} more, for what looks like defaults, backups, prose or data)")
+    lines.push("(--all adds {left_out} more, for what doesn't look like a fix)")
   }
 
   lines

@@ -15,7 +15,7 @@ NAMES = [
     b"9-a.conf", b"20-a.conf", b"20-a-b.conf", b"21-a.conf", b"100-a.conf", b"99-z.conf",
     b"Z.conf", b"zz.conf", b"\xff'.conf", "\u00e9.conf".encode(), b"20-a.old.conf",
     b"20-a.conf.txt", b"21-a.CONF", b"30-c", b"30-c.conf", b".30-c.conf", b"$x \n.txt",
-    b"20-a.cfg", b"21-a.conf~",
+    b"20-a.cfg", b"21-a.conf~", b"20-a.conf.off", b"21-a.conf.off2", b"30-c.disabled",
 ]
 VALUES = ["0", "1", "2", "a = b # c", '"1"', "", "1\rx = 2"]
 
@@ -110,6 +110,10 @@ def make_folders(rng):
                 os.mkdir(path)
             else:
                 write_fragment(path, rng)
+
+
+def layer_of(path):
+    return FOLDERS.index(os.path.dirname(path))
 
 
 def document_in(path):
@@ -242,9 +246,11 @@ class Loader:
             return False
         if self.reason_to_ignore(path, highest=path):
             document = document_in(path)
-            return len(document.bad_lines) <= len(document.settings) and not document.is_cut_at_nul
-        rivals = self.rivals(path) if path in self.order else []
-        return not path.startswith(b"factory/") or any(it.startswith(b"factory/") for it in rivals)
+            return (len(document.bad_lines) <= len(document.settings) and not document.is_cut_at_nul
+                    and not re.search(rb"\.(disabled|off\d*)\Z", path))
+        if path in self.order:
+            return any(layer_of(rival) <= layer_of(path) for rival in self.rivals(path))
+        return layer_of(path) > 0 and not self.reasons[path].startswith("disabled by")
 
 
 def with_repeats(rng):
@@ -307,7 +313,7 @@ def check_advice(lines, loader, for_all):
     neglected = list(filter(loader.unmet, loader.paths))
     expected = [path for path in neglected if for_all or loader.is_likely_fix(path)]
     if left_out := len(neglected) - len(expected):
-        hint = f"(--all adds {left_out} more, for what looks like defaults, backups, prose or data)"
+        hint = f"(--all adds {left_out} more, for what doesn't look like a fix)"
         expect_equal(lines.pop(), hint)
 
     advice = []

@@ -40,7 +40,7 @@ Warnings
   vessel/30-loop.conf is a broken link, so nothing loads under that name
 
 Suggested renames, each taken by itself
-  (--all adds 5 more, for what looks like defaults, backups, prose or data)
+  (--all adds 5 more, for what doesn't look like a fix)
 END
 expect_text out 'disabled by vessel/10-null.conf, a link to /dev/null'
 expect_text out 'hidden by its namesake vessel/20-dangling.conf, a broken link'
