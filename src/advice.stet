@@ -1,5 +1,5 @@
 // Picks out the fixes that don't take effect, and suggests a name for each.
-import ./fragment { Fragment, Name, Place }
+import ./fragment { Fragment, Name, has_every_name, links_to, names_in_use }
 import ./loader
 import ./naming
 import ./rename { Rename }
@@ -12,10 +12,6 @@ pub type Remedy =
   | no_name
 
 pub data Advice { at: Size, remedy: Remedy }
-
-spec fn links_to(link: Fragment, it: Fragment) -> Bool {
-  any place in link.leads_to { place.layer == it.layer and place.name == it.name }
-}
 
 // Renaming `it` to `name` neither breaks a link nor brings one to life.
 spec fn is_clear_of_links(survey: Survey, it: Fragment, name: Name) -> Bool {
@@ -104,12 +100,6 @@ pub spec fn is_plainly_a_fix(survey: Survey, at: Size, first_layer: Size) -> Boo
     and not is_plainly_no_fix(survey, at, first_layer)
 }
 
-spec fn has_every_name(taken: Set<Name>, fragments: [Fragment]) -> Bool {
-  every it in fragments {
-    taken.has(it.name) and every place in it.leads_to { taken.has(place.name) }
-  }
-}
-
 // The name ends in .disabled, or in .off and any digits.
 fn has_off_ending(name: [u8]) -> Bool {
   (_, some(ending)) = name.cut_last('.') else return false
@@ -152,27 +142,11 @@ fn remedy_for(survey: Survey, at: Size, taken: Set<Name>) -> Remedy {
   claim if result is :rename(it) { not taken.has(it.name) }
 
   it = survey.fragments[at]
-  place = Place { layer: it.layer, name: it.name }
-  if survey.fragments.find_where(other => other.leads_to.has(place)) is some(link) {
-    return :is_linked(link)
-  }
+  if fragment.find_link_to(survey.fragments, it) is some(link) { return :is_linked(link) }
 
   rival = last_rival_name(survey, at)
   name = naming.propose(survey.rules, it.name, rival, taken) else return :no_name
   if rename.preview(survey, at, name) is some(preview) { :rename(preview) } else { :uncertain }
-}
-
-// Returns every name that's in use, and every one that a link points to.
-fn names_in_use(fragments: [Fragment]) -> Set<Name> {
-  claim has_every_name(result, fragments)
-
-  var taken = Set<Name>()
-  for it in fragments {
-    taken.add(it.name)
-    for place in it.leads_to { taken.add(place.name) }
-  }
-
-  taken
 }
 
 // With `for_all`, this also covers what doesn't look like a fix.

@@ -1,6 +1,6 @@
 import ./backup
 import ./fragment { Fragment }
-import ./helpers { entry, file, survey_of }
+import ./helpers { entry, file, linked, survey_of }
 
 fn advice_on(take fragments: List<Fragment>, for_all: Bool = false) -> List<Text> {
   it = survey_of(fragments)
@@ -10,10 +10,6 @@ fn advice_on(take fragments: List<Fragment>, for_all: Bool = false) -> List<Text
     :uncertain => "{advice.at}: uncertain"
     :no_name => "{advice.at}: no_name"
   })
-}
-
-fn linked(take link: Fragment, layer: Size, name: Str) -> Fragment {
-  Fragment { ..link, leads_to: [Place { layer, name: name.bytes }] }
 }
 
 test "each kind of neglected fix gets a name" {

@@ -28,6 +28,40 @@ pub data Fragment {
   leads_to: List<Place> = [],  // If it's a link, it depends on what has these names.
 } where kind is :file or document.settings.is_empty()
 
+pub spec fn links_to(link: Fragment, it: Fragment) -> Bool {
+  any place in link.leads_to { place.layer == it.layer and place.name == it.name }
+}
+
+// Finds a link that renaming `it` would break.
+pub fn find_link_to(fragments: [Fragment], it: Fragment) -> Size? {
+  claim match result {
+    some(link) => link < fragments.size and links_to(fragments[link], it)
+    none => every link in fragments { not links_to(link, it) }
+  }
+
+  place = Place { layer: it.layer, name: it.name }
+  fragments.find_where(other => other.leads_to.has(place))
+}
+
+pub spec fn has_every_name(taken: Set<Name>, fragments: [Fragment]) -> Bool {
+  every it in fragments {
+    taken.has(it.name) and every place in it.leads_to { taken.has(place.name) }
+  }
+}
+
+// Returns every name that's in use, and every one that a link points to.
+pub fn names_in_use(fragments: [Fragment]) -> Set<Name> {
+  claim has_every_name(result, fragments)
+
+  var taken = Set<Name>()
+  for it in fragments {
+    taken.add(it.name)
+    for place in it.leads_to { taken.add(place.name) }
+  }
+
+  taken
+}
+
 // Only a folder that's present has fragments.
 pub type Presence = present | missing | same_as(layer: Size)
 
