@@ -120,6 +120,19 @@ pub fn judge(rules: Rules, fragments: [Fragment]) -> List<Verdict> {
   fragments.map(it => verdict_on(rules, fragments, it, tops[it.name]))
 }
 
+// Finds the entry that the loader opens under a name.
+pub fn find_opened(rules: Rules, fragments: [Fragment], name: Name) -> Size? {
+  if not rules.accepts_ending(name) or not rules.accepts_start(name) { return none }
+
+  var top: Size? = none
+  for at, it in fragments {
+    if it.name != name or (top is some(best) and fragments[best].layer >= it.layer) { continue }
+    top = at
+  }
+
+  top
+}
+
 // A folder has each name once, so there should be no ties. Settling them spares the proofs from
 // assuming that.
 pub spec fn comes_before(fragments: [Fragment], a: Int, b: Int) -> Bool {

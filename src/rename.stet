@@ -37,7 +37,7 @@ pub spec fn lists_exactly(changes: [Change], before: Survey, after: Survey) -> B
     }
 }
 
-fn changes_between(before: Survey, after: Survey) -> List<Change> {
+pub fn changes_between(before: Survey, after: Survey) -> List<Change> {
   claim lists_exactly(result, before, after)
 
   var changes = List<Change>()

@@ -135,14 +135,21 @@ pub spec fn is_all_read(survey: Survey) -> Bool {
   }
 }
 
+// Finds a fragment that the loader would open, and that the survey couldn't read.
+pub fn Survey.find_unread(self) -> Size? {
+  claim (result is none) == is_all_read(self)
+
+  for at, it in @fragments {
+    if it.kind is :unreadable(_) and @verdicts[at] is :not_loadable { return at }
+  }
+
+  none
+}
+
 pub fn Survey.is_complete(self) -> Bool {
   claim result == is_all_read(self)
 
-  for at, it in @fragments {
-    if it.kind is :unreadable(_) and @verdicts[at] is :not_loadable { return false }
-  }
-
-  true
+  @find_unread() is none
 }
 
 // `actual` is what `seen` might turn out to be, if everything in it could be read.

@@ -1,0 +1,65 @@
+// Works out one list of commands that gives each key to the fragment that ought to decide it.
+import ./backup
+import ./document { Key }
+import ./draft { Command, Draft, Refusal }
+import ./fragment { Fragment, Name }
+import ./naming
+import ./ranking
+import ./rename { Change }
+import ./survey { Survey }
+
+// The fragments that the command line names, in its order.
+pub data Request { fixes: List<Size> = [] }
+
+// The fix at `at` gives the key another value than the fragment that decides it.
+pub data Loss { at: Size, key: Key, decider: Size }
+
+pub data Plan {
+  commands: List<Command>,
+  changes: List<Change>,
+  losses: List<Loss>,
+  ranked: List<Size>,  // These load in the end.
+}
+
+pub fn make(survey: Survey, request: Request) -> Plan {
+  var steps = Draft(survey)
+  ranked = ranking.rank(survey, request.fixes)
+  deciders = ranking.find_deciders(survey.fragments, ranked)
+  rivals = ranking.find_rivals(survey.fragments, ranked, deciders)
+  unnamed_backups = backup.find_all(survey).difference(Set.of(request.fixes))
+
+  // A fragment's rivals rank below it, so by its turn they have their final names. No rename here
+  // changes whether another fragment loads.
+  for at in ranked {
+    it = steps.fragments[at]
+    rival = last_name(steps.fragments, rivals[at])
+    if survey.verdicts[at] is :loaded and (rivals[at].is_empty() or rival < it.name) { continue }
+    if unnamed_backups.has(at) { fail Refusal { at, obstacle: :is_backup } }
+
+    name = naming.propose(steps.rules, it.name, rival, steps.taken)
+      else fail Refusal { at, obstacle: :no_name }
+    steps.rename_alone(at, name)
+  }
+
+  Plan {
+    commands: steps.commands,
+    changes: rename.changes_between(survey, steps.survey()),
+    losses: request.fixes.flat_map(at => losses_of(survey.fragments, deciders, at)),
+    ranked,
+  }
+}
+
+// Returns the name that sorts last among some fragments, which is empty if there are none.
+fn last_name(fragments: [Fragment], among: Set<Size>) -> Name {
+  var last: Name = []
+  for at in among {
+    if fragments[at].name > last { last = fragments[at].name }
+  }
+
+  last
+}
+
+fn losses_of(fragments: [Fragment], deciders: Map<Key, Size>, at: Size) -> List<Loss> {
+  keys = ranking.lost_keys(fragments, deciders, at).sorted()
+  keys.map(key => Loss { at, key, decider: deciders[key] })
+}
