@@ -67,6 +67,10 @@ pub type Presence = present | missing | same_as(layer: Size)
 
 pub data Folder { path: List<u8>, presence: Presence = :present }
 
+pub fn Folder.path_to(self, name: [u8]) -> List<u8> {
+  if @path.ends_with("/") { concat([@path, name]) } else { concat([@path, "/", name]) }
+}
+
 // The first folder has the defaults. One that's given again further on doesn't count here.
 pub spec fn is_first_folder(folders: [Folder], layer: Size) -> Bool {
   layer < folders.size

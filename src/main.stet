@@ -7,6 +7,7 @@ import cli
 import io
 import system
 import ./loader { Rules }
+import ./plan { Request }
 import ./report { Report }
 import ./scan
 import ./survey { Survey }
@@ -17,7 +18,8 @@ data Options {
   endings: List<Ending>,  // an ending that the loader accepts, in place of .conf
   dotfiles: Bool,         // the loader accepts names that start with a dot
   all: Bool,              // also suggest renames for what doesn't look like a fix
-}
+  plan: Bool,             // give one list of commands that puts all the fixes in order
+} where not (all and plan), "--all can't be given with a plan"
 
 Options is cli.Cli { folders as "FOLDER", endings as "-e --ending TEXT" }
 
@@ -31,6 +33,10 @@ fn Options.rules(self) -> Rules {
   var endings = @endings.map(ending => system.raw_name_bytes(ending))
   if endings.is_empty() { endings.push(copy ".conf".bytes) }
   Rules { endings, loads_dotfiles: @dotfiles }
+}
+
+fn refuse(reason: Str) -> u8 {
+  io.report(exit_trouble, "fragments: {system.unquoted_line(reason)}")
 }
 
 fn main() -> u8 {
@@ -61,6 +67,7 @@ fn main() -> u8 {
   claim if result >= 2 {
     cli.read<Options> failed _
       or scan.read_folders failed _
+      or plan.make failed _
       or io.write_stdout failed _
       or (any scan.read_folders(_) returned found {
         every folder in found.folders { folder.presence is :missing }
@@ -77,7 +84,17 @@ fn main() -> u8 {
     return io.report(exit_trouble, "fragments: none of these folders exists")
   }
 
-  it = Report(found.folders, Survey(options.rules(), found.fragments), options.all)
+  present = Survey(options.rules(), found.fragments)
+  it = if options.plan {
+    made = plan.make(present, Request {}) catch e {
+      return refuse(report.refusal_line(found.folders, present.fragments, e))
+    }
+
+    Report.with_plan(found.folders, present, made)
+  } else {
+    Report(found.folders, present, options.all)
+  }
+
   io.write_stdout(it.text()) catch e {
     return io.report(exit_trouble, "fragments: the report is incomplete: {e}")
   }

@@ -492,3 +492,122 @@ test "what a link to /dev/null disables gets no suggestion" with scenarios {
     expect run_command("factory vessel temporary").exit_code == 0
   })
 }
+
+test "a plan moves a fix past the default, and the temporary fix past both" with scenarios {
+  files = [
+    ("factory/20-gnss.conf", "[gnss]\nmask = 5\nrate = 1\n"),
+    ("vessel/10-ship.conf", "gnss.mask = 15\ngnss.rate = 5\n"),
+    ("temporary/20-trial.conf", "gnss.rate = 10\n"),
+    ("temporary/50-log.conf.txt", "log.level = info\nlog.level = debug\n"),
+  ]
+  report = """
+    Folders, lowest priority first
+      factory
+      vessel
+      temporary
+
+    Loaded, in order
+      1  vessel/10-ship.conf      overridden by factory/20-gnss.conf, temporary/20-trial.conf
+      2  factory/20-gnss.conf     partly overridden by temporary/20-trial.conf
+      3  temporary/20-trial.conf  in effect
+
+    Skipped
+      temporary/50-log.conf.txt  doesn't end in .conf
+
+    Final settings
+      gnss.mask = 5  (factory/20-gnss.conf:2)
+          overrides 15  (vessel/10-ship.conf:1)
+      gnss.rate = 10  (temporary/20-trial.conf:1)
+          overrides 1  (factory/20-gnss.conf:3)
+          overrides 5  (vessel/10-ship.conf:2)
+
+    Warnings
+      (none)
+
+    Plan, to run in this order
+      mv -i -- vessel/10-ship.conf vessel/21-ship.conf
+      mv -i -- temporary/20-trial.conf temporary/22-trial.conf
+
+    What the plan changes
+      gnss.mask changes from 5 to 15
+    """
+  expect_report(files, "--plan factory vessel temporary", 1, report)
+}
+
+test "folders that are in order get an empty plan" with scenarios {
+  files = [
+    ("factory/20-gnss.conf", "[gnss]\nmask = 5\nrate = 1\n"),
+    ("vessel/21-ship.conf", "gnss.mask = 15\ngnss.rate = 5\n"),
+    ("temporary/22-trial.conf", "gnss.rate = 10\n"),
+    ("temporary/70-mask.conf.off2", "gnss.mask = 0\n"),
+    ("vessel/40-log.conf.disabled", "log.level = debug\n"),
+  ]
+  report = """
+    Folders, lowest priority first
+      factory
+      vessel
+      temporary
+
+    Loaded, in order
+      1  factory/20-gnss.conf     overridden by vessel/21-ship.conf, temporary/22-trial.conf
+      2  vessel/21-ship.conf      partly overridden by temporary/22-trial.conf
+      3  temporary/22-trial.conf  in effect
+
+    Skipped
+      vessel/40-log.conf.disabled  doesn't end in .conf
+      temporary/70-mask.conf.off2  doesn't end in .conf
+
+    Final settings
+      gnss.mask = 15  (vessel/21-ship.conf:1)
+          overrides 5  (factory/20-gnss.conf:2)
+      gnss.rate = 10  (temporary/22-trial.conf:1)
+          overrides 5  (vessel/21-ship.conf:2)
+          overrides 1  (factory/20-gnss.conf:3)
+
+    Warnings
+      (none)
+
+    Plan, to run in this order
+      (none)
+
+    What the plan changes
+      (none)
+    """
+  expect_report(files, "--plan factory vessel temporary", 0, report)
+}
+
+fn expect_refusal(arguments: Str, reason: Str) {
+  expect run_command(arguments) == CommandResult { exit_code: 2, stderr: "fragments: {reason}\n" }
+}
+
+test "a plan that would promote a backup is refused" with scenarios {
+  files = [
+    ("factory/20-gnss.conf", "[gnss]\nmask = 5\nrate = 1\n"),
+    ("vessel/10-ship.old.conf", "gnss.mask = 8\n"),
+  ]
+  with_files(files, () => {
+    expect_refusal(
+      "--plan factory vessel",
+      "vessel/10-ship.old.conf: the plan would rename it, but it looks like a backup. "
+        + "Give it to --fix or --retire",
+    )
+  })
+}
+
+test "an unreadable fragment leaves no plan and no report" with scenarios {
+  with_files([("etc/a.conf", "x=1")], () => {
+    file_details.chmod("etc/a.conf", 0)
+    expect_refusal(
+      "--plan etc",
+      "etc/a.conf: the loader would open it, but it's unreadable (access is denied)",
+    )
+  })
+}
+
+test "--all can't be given with a plan" with scenarios {
+  with_files([("etc/a.conf", "x=1")], () => {
+    result = run_command("--all --plan etc")
+    expect result.exit_code == 2 and result.stdout == ""
+    expect result.stderr.contains("--all can't be given with a plan")
+  })
+}

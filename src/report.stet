@@ -3,7 +3,10 @@ import unicode
 import ./advice { Advice }
 import ./backup
 import ./document { Key }
-import ./fragment { Folder, Kind }
+import ./draft { Command, Refusal }
+import ./fragment { Folder, Fragment, Kind }
+import ./plan { Loss, Plan }
+import ./proposal { Proposal }
 import ./rename { Change, Rename, is_sound }
 import ./show
 import ./survey { Survey, is_all_read, is_neglected, is_unmet }
@@ -13,13 +16,13 @@ pub type Report {
   folders: List<Folder>,
   pub readonly survey: Survey,
   warnings: List<Warning>,
-  pub readonly advice: List<Advice>,
+  pub readonly proposal: Proposal,
 }
   claim fragment.fit_together(@folders, @survey.fragments)
-  claim every warning in @warnings { warnings.is_founded(@survey, @advice, warning) }
-  // Nothing loads, or is offered a rename, with trouble in its text that the report keeps quiet.
+  claim every warning in @warnings { warnings.is_founded(@survey, @proposal, warning) }
+  // Nothing loads, or is meant to, with trouble in its text that the report keeps quiet.
   claim every at, it in @survey.fragments {
-    if warnings.text_matters(@survey, @advice, at) {
+    if warnings.text_matters(@survey, @proposal, at) {
       warnings.tells_trouble(@warnings, at, it.document)
     }
   }
@@ -28,14 +31,21 @@ pub type Report {
     if warnings.is_dead_end(@survey, at) { @warnings.has(:broken_link(at)) }
   }
   // The advice is about this survey, and it's right.
-  claim every it in @advice { advice.is_right(@survey, it.at, it.remedy) }
-  claim advice.has_no_repeats(@advice)
+  claim if @proposal is :suggestions(found) { is_all_right(@survey, found) }
+
+spec fn is_all_right(survey: Survey, found: [Advice]) -> Bool {
+  advice.has_no_repeats(found) and every it in found { advice.is_right(survey, it.at, it.remedy) }
+}
+
+spec fn advises(proposal: Proposal, at: Size) -> Bool {
+  proposal is :suggestions(found) and advice.covers(found, at)
+}
 
 pub fn Report.new(take folders: List<Folder>, take survey: Survey, suggests_all: Bool) -> Report {
   proved require fragment.fit_together(folders, survey.fragments)
   claim identical(result.survey, old survey) and identical(result.folders, old folders)
   claim every at, _ in result.survey.fragments {
-    if suggests_all and is_neglected(result.survey, at) { advice.covers(result.advice, at) }
+    if suggests_all and is_neglected(result.survey, at) { advises(result.proposal, at) }
   }
 
   claim every at in result.survey.order {
@@ -47,28 +57,45 @@ pub fn Report.new(take folders: List<Folder>, take survey: Survey, suggests_all:
     if is_neglected(result.survey, at)
         and advice.is_plainly_a_fix(result.survey, at, fragment.first_layer(result.folders))
         and not backup.find_all(result.survey).has(at) {
-      advice.covers(result.advice, at)
+      advises(result.proposal, at)
     }
   }
 
   // Unless it's asked to, it never suggests reviving what a higher folder has replaced, what was
   // switched off, or binary data that the loader now ignores.
-  claim every it in result.advice {
+  claim result.proposal is :suggestions(found) and every it in found {
     suggests_all
       or not advice.is_plainly_no_fix(result.survey, it.at, fragment.first_layer(result.folders))
   }
 
   backups = backup.find_all(survey)
-  suggested = advice.suggest(survey, fragment.first_layer(folders), backups, suggests_all)
+  suggested: Proposal =
+    :suggestions(advice.suggest(survey, fragment.first_layer(folders), backups, suggests_all))
   Report {
     folders,
     warnings: warnings.find_all(survey, backups, suggested),
-    advice: suggested,
+    proposal: suggested,
     survey,
   }
 }
 
-pub fn Report.needs_attention(self) -> Bool { not @warnings.is_empty() or not @advice.is_empty() }
+pub fn Report.with_plan(take folders: List<Folder>, take survey: Survey, take it: Plan) -> Report {
+  proved require fragment.fit_together(folders, survey.fragments)
+  claim identical(result.survey, old survey) and identical(result.folders, old folders)
+  claim every at in result.survey.order {
+    if backup.find_all(result.survey).has(at) { result.warnings.has(:loaded_backup(at)) }
+  }
+
+  planned: Proposal = :plan(it)
+  Report {
+    folders,
+    warnings: warnings.find_all(survey, backup.find_all(survey), planned),
+    proposal: planned,
+    survey,
+  }
+}
+
+pub fn Report.needs_attention(self) -> Bool { not @warnings.is_empty() or not @proposal.is_empty() }
 
 pub fn Report.text(self) -> Text {
   [
@@ -77,8 +104,19 @@ pub fn Report.text(self) -> Text {
     section("Skipped", columns(@skipped_rows())),
     section(@settings_title(), @setting_lines()),
     section("Warnings", @warning_lines()),
-    section("Suggested renames, each taken by itself", @suggestion_lines()),
+    @proposal_text(),
   ].join("\n")
+}
+
+fn Report.proposal_text(self) -> Text {
+  match @proposal {
+    :suggestions(found) =>
+      section("Suggested renames, each taken by itself", @suggestion_lines(found))
+    :plan(it) => [
+      section("Plan, to run in this order", @command_lines(it)),
+      section("What the plan changes", @effect_lines(it)),
+    ].join("\n")
+  }
 }
 
 fn section(title: Str, lines: [Text]) -> Text {
@@ -93,10 +131,7 @@ fn columns(rows: [List<Text>], alignments: [unicode.Align] = []) -> List<Text> {
 fn Report.path_in(self, layer: Size, name: [u8]) -> Text {
   proved require layer < @folders.size
 
-  folder = @folders[layer].path
-  show.name(
-    if folder.ends_with("/") { concat([folder, name]) } else { concat([folder, "/", name]) }
-  )
+  show.name(@folders[layer].path_to(name))
 }
 
 fn Report.path(self, at: Size) -> Text {
@@ -243,7 +278,7 @@ fn Report.warning_lines(self) -> List<Text> {
 }
 
 fn Report.warning_line(self, warning: Warning) -> Text {
-  proved require warnings.is_founded(@survey, @advice, warning)
+  proved require warnings.is_founded(@survey, @proposal, warning)
 
   match warning {
     :loaded_backup(at) => {
@@ -273,15 +308,17 @@ fn Report.warning_line(self, warning: Warning) -> Text {
   }
 }
 
-fn Report.suggestion_lines(self) -> List<Text> {
+fn Report.suggestion_lines(self, found: [Advice]) -> List<Text> {
+  proved require is_all_right(@survey, found)
+
   // Every rename is shown in full, and so is every reason for having none.
-  claim every it in @advice {
+  claim every it in found {
     every line in @advice_lines(it) { result.has(line) }
   }
 
-  var lines = @advice.flat_map(it => @advice_lines(it))
+  var lines = found.flat_map(it => @advice_lines(it))
   everything = @survey.order + @survey.skipped()
-  left_out = everything.count(at => not @survey.unmet_keys(at).is_empty()) - @advice.size
+  left_out = everything.count(at => not @survey.unmet_keys(at).is_empty()) - found.size
   if left_out > 0 {
     lines.push("(--all adds {left_out} more, for what doesn't look like a fix)")
   }
@@ -309,7 +346,7 @@ fn Report.rename_lines(self, at: Size, rename: Rename) -> List<Text> {
 
   // The command is for the name that was previewed, in the same folder. Each change has its line.
   claim result.first() == @command(at, rename.name)
-  claim every change in rename.changes { result.has(change_line(change)) }
+  claim every change in rename.changes { result.has(indented_change(change)) }
   claim result.size == rename.changes.size + if rename.uncovered is none { 1 } else { 2 }
 
   var lines: List<Text> = [@command(at, rename.name)]
@@ -317,7 +354,7 @@ fn Report.rename_lines(self, at: Size, rename: Rename) -> List<Text> {
     lines.push("    (this also lets {@path(namesake)} load, which the old name hides)")
   }
 
-  lines.append(rename.changes.sorted_by(it => it.key[..]).map(change_line))
+  lines.append(rename.changes.sorted_by(it => it.key[..]).map(indented_change))
   lines
 }
 
@@ -327,6 +364,8 @@ fn Report.command(self, at: Size, name: [u8]) -> Text {
   "mv -i -- {@path(at)} {@path_in(@survey.fragments[at].layer, name)}"
 }
 
+fn indented_change(change: Change) -> Text { "    {change_line(change)}" }
+
 fn change_line(change: Change) -> Text {
   effect = match (change.before, change.after) {
     (some(before), some(after)) => "changes from {show.value(before)} to {show.value(after)}"
@@ -334,5 +373,45 @@ fn change_line(change: Change) -> Text {
     (_, none) => "is no longer set"
   }
 
-  "    {show.name(change.key)} {effect}"
+  "{show.name(change.key)} {effect}"
+}
+
+fn Report.command_lines(self, it: Plan) -> List<Text> {
+  it.commands.map(command => @command_line(command))
+}
+
+fn Report.command_line(self, command: Command) -> Text {
+  match command {
+    :rename(at, name) => @command(at, name)
+    :disable(at) => "ln -s -- /dev/null {@path(at)}"
+  }
+}
+
+fn Report.effect_lines(self, it: Plan) -> List<Text> {
+  var lines = it.changes.sorted_by(change => change.key[..]).map(change_line)
+  lines.append(it.losses.map(loss => @loss_line(loss)))
+  lines
+}
+
+fn Report.loss_line(self, loss: Loss) -> Text {
+  "({@path(loss.at)} still loses {show.name(loss.key)} to {@path(loss.decider)})"
+}
+
+fn path_of(folders: [Folder], it: Fragment) -> Text {
+  show.name(folders[it.layer].path_to(it.name))
+}
+
+// Says why there's no plan.
+pub fn refusal_line(folders: [Folder], fragments: [Fragment], refusal: Refusal) -> Text {
+  it = fragments[refusal.at]
+  reason = match refusal.obstacle {
+    :is_linked(by) =>
+      "the plan would rename it, but the link {path_of(folders, fragments[by])} depends on its name"
+    :is_backup =>
+      "the plan would rename it, but it looks like a backup. Give it to --fix or --retire"
+    :no_name => "the plan would rename it, but no name that's short enough was found"
+    :unreadable => "the loader would open it, but it's {describe(it.kind)}"
+  }
+
+  "{path_of(folders, it)}: {reason}"
 }

@@ -1,5 +1,5 @@
 fn line_for(before: Str?, after: Str?) -> Text {
-  change_line(Change {
+  indented_change(Change {
     key: "x".bytes,
     before: before.map(it => copy it.bytes),
     after: after.map(it => copy it.bytes),

@@ -1,8 +1,8 @@
 // Finds what's surprising about the fragments that load, or that look as if they were meant to.
-import ./advice { Advice }
 import ./document { Document, Repeat }
 import ./fragment
 import ./loader
+import ./proposal { Proposal, would_load }
 import ./survey { Survey }
 
 pub type Warning =
@@ -14,10 +14,9 @@ pub type Warning =
   | repeated_key(at: Size, Repeat)
   | broken_link(at: Size)
 
-// The fragment loads, or would after a rename that's suggested.
-pub spec fn text_matters(survey: Survey, advice: [Advice], at: Size) -> Bool {
-  at < survey.fragments.size
-    and (survey.order.has(at) or any it in advice { it.at == at and it.remedy is :rename(_) })
+// The fragment loads, or would if the report were followed.
+pub spec fn text_matters(survey: Survey, proposal: Proposal, at: Size) -> Bool {
+  at < survey.fragments.size and (survey.order.has(at) or would_load(proposal, at))
 }
 
 // It's a broken link with an accepted name and no namesake in a higher folder.
@@ -38,12 +37,12 @@ spec fn is_true_of_text(survey: Survey, at: Size, warning: Warning) -> Bool {
 }
 
 // The warning is about fragments that it may be about, and the trouble that it tells of is there.
-pub spec fn is_founded(survey: Survey, advice: [Advice], warning: Warning) -> Bool {
+pub spec fn is_founded(survey: Survey, proposal: Proposal, warning: Warning) -> Bool {
   match warning {
     :loaded_backup(at) => survey.order.has(at)
     :misleading_numbers(earlier, later) => survey.order.has(earlier) and survey.order.has(later)
     :bad_lines(at) | :cut_at_nul(at) | :cr_in_line(at, _) | :repeated_key(at, _) =>
-      text_matters(survey, advice, at) and is_true_of_text(survey, at, warning)
+      text_matters(survey, proposal, at) and is_true_of_text(survey, at, warning)
     :broken_link(at) => is_dead_end(survey, at)
   }
 }
@@ -76,17 +75,17 @@ fn about_text(survey: Survey, at: Size) -> List<Warning> {
   found
 }
 
-pub fn find_all(survey: Survey, backups: Set<Size>, advice: [Advice]) -> List<Warning> {
-  claim every warning in result { is_founded(survey, advice, warning) }
+pub fn find_all(survey: Survey, backups: Set<Size>, proposal: Proposal) -> List<Warning> {
+  claim every warning in result { is_founded(survey, proposal, warning) }
 
   // No backup loads without a warning.
   claim every at in survey.order {
     if backups.has(at) { result.has(:loaded_backup(at)) }
   }
 
-  // No trouble in a text is kept quiet if the fragment loads, or is offered a rename.
+  // No trouble in a text is kept quiet if the fragment loads, or is meant to.
   claim every at, it in survey.fragments {
-    if text_matters(survey, advice, at) { tells_trouble(result, at, it.document) }
+    if text_matters(survey, proposal, at) { tells_trouble(result, at, it.document) }
   }
 
   // Nor is a broken link that the loader would open.
@@ -96,7 +95,7 @@ pub fn find_all(survey: Survey, backups: Set<Size>, advice: [Advice]) -> List<Wa
 
   var found = List<Warning>()
   for index, at in survey.order {
-    invariant every warning in found { is_founded(survey, advice, warning) }
+    invariant every warning in found { is_founded(survey, proposal, warning) }
     invariant every done in survey.order[..index] {
       tells_trouble(found, done, survey.fragments[done].document)
         and if backups.has(done) { found.has(:loaded_backup(done)) }
@@ -114,22 +113,22 @@ pub fn find_all(survey: Survey, backups: Set<Size>, advice: [Advice]) -> List<Wa
     found.append(about_text(survey, at))
   }
 
-  to_rename = Set.of(advice.filter_map(it => if it.remedy is :rename(_) { it.at } else { none }))
+  to_load = proposal.to_load()
   skipped = survey.skipped()
   for index, at in skipped {
-    invariant every warning in found { is_founded(survey, advice, warning) }
+    invariant every warning in found { is_founded(survey, proposal, warning) }
     invariant every done in survey.order {
       tells_trouble(found, done, survey.fragments[done].document)
         and if backups.has(done) { found.has(:loaded_backup(done)) }
     }
 
     invariant every done in skipped[..index] {
-      (if to_rename.has(done) { tells_trouble(found, done, survey.fragments[done].document) })
+      (if to_load.has(done) { tells_trouble(found, done, survey.fragments[done].document) })
         and if is_dead_end(survey, done) { found.has(:broken_link(done)) }
     }
 
     it = survey.fragments[at]
-    if to_rename.has(at) { found.append(about_text(survey, at)) }
+    if to_load.has(at) { found.append(about_text(survey, at)) }
     if it.kind is :broken_link and survey.verdicts[at] is :not_loadable {
       found.push(:broken_link(at))
     }
