@@ -7,9 +7,11 @@ import cli
 import io
 import system
 import ./loader { Rules }
-import ./plan { Request }
+import ./draft { Refusal }
+import ./plan { Plan }
 import ./report { Report }
-import ./scan
+import ./request { BadPath }
+import ./scan { Scan }
 import ./survey { Survey }
 
 // Shows which configuration fragments load, in what order, and why the others don't.
@@ -19,9 +21,12 @@ data Options {
   dotfiles: Bool,         // the loader accepts names that start with a dot
   all: Bool,              // also suggest renames for what doesn't look like a fix
   plan: Bool,             // give one list of commands that puts all the fixes in order
-} where not (all and plan), "--all can't be given with a plan"
+  fixes: List<cli.File>,  // plan to make this file load, and outrank the rest of its folder
+} where not all or (not plan and fixes.is_empty()), "--all can't be given with a plan"
 
-Options is cli.Cli { folders as "FOLDER", endings as "-e --ending TEXT" }
+Options is cli.Cli {
+  folders as "FOLDER", endings as "-e --ending TEXT", fixes as "--fix PATH"
+}
 
 type Folders = List<cli.File> where it.size > 0
 type Ending = Text where not it.contains("/"), "can't contain a slash"
@@ -35,8 +40,11 @@ fn Options.rules(self) -> Rules {
   Rules { endings, loads_dotfiles: @dotfiles }
 }
 
-fn refuse(reason: Str) -> u8 {
-  io.report(exit_trouble, "fragments: {system.unquoted_line(reason)}")
+fn Options.wants_plan(self) -> Bool { @plan or not @fixes.is_empty() }
+
+fn plan_for(options: Options, found: Scan, present: Survey) -> Plan {
+  to_fix = options.fixes.map(file => found.find_entry(file.path()))
+  plan.make(present, request.check(present, to_fix))
 }
 
 fn main() -> u8 {
@@ -67,7 +75,7 @@ fn main() -> u8 {
   claim if result >= 2 {
     cli.read<Options> failed _
       or scan.read_folders failed _
-      or plan.make failed _
+      or plan_for failed _
       or io.write_stdout failed _
       or (any scan.read_folders(_) returned found {
         every folder in found.folders { folder.presence is :missing }
@@ -85,9 +93,15 @@ fn main() -> u8 {
   }
 
   present = Survey(options.rules(), found.fragments)
-  it = if options.plan {
-    made = plan.make(present, Request {}) catch e {
-      return refuse(report.refusal_line(found.folders, present.fragments, e))
+  it = if options.wants_plan() {
+    made = plan_for(options, found, present) catch e {
+      reason = match e {
+        io.Error(error) => "{error}"
+        BadPath(bad) => report.bad_path_line(bad)
+        Refusal(refusal) => report.refusal_line(found.folders, present.fragments, refusal)
+      }
+
+      return io.report(exit_trouble, "fragments: {system.unquoted_line(reason)}")
     }
 
     Report.with_plan(found.folders, present, made)

@@ -606,8 +606,117 @@ test "an unreadable fragment leaves no plan and no report" with scenarios {
 
 test "--all can't be given with a plan" with scenarios {
   with_files([("etc/a.conf", "x=1")], () => {
-    result = run_command("--all --plan etc")
+    result = run_command("--all {each("--plan", "--fix etc/a.conf")} etc")
     expect result.exit_code == 2 and result.stdout == ""
     expect result.stderr.contains("--all can't be given with a plan")
+  })
+}
+
+test "the last fix given outranks the others, which are told what they still lose" with scenarios {
+  files = [
+    ("vessel/10-a.conf", "gnss.mask = 15\n"),
+    ("vessel/60-b.cfg", "gnss.mask = 12\ngnss.rate = 2\nlog.level = debug\n"),
+    ("vessel/70-ship.conf", "gnss.mask = 10\ngnss.rate = 1\n"),
+  ]
+  report = """
+    Folders, lowest priority first
+      vessel
+
+    Loaded, in order
+      1  vessel/10-a.conf     overridden by vessel/70-ship.conf
+      2  vessel/70-ship.conf  in effect
+
+    Skipped
+      vessel/60-b.cfg  doesn't end in .conf
+
+    Final settings
+      gnss.mask = 10  (vessel/70-ship.conf:1)
+          overrides 15  (vessel/10-a.conf:1)
+      gnss.rate = 1  (vessel/70-ship.conf:2)
+
+    Warnings
+      (none)
+
+    Plan, to run in this order
+      mv -i -- vessel/60-b.cfg vessel/71-b.conf
+      mv -i -- vessel/10-a.conf vessel/72-a.conf
+
+    What the plan changes
+      gnss.mask changes from 10 to 15
+      gnss.rate changes from 1 to 2
+      log.level is set to debug
+      (vessel/60-b.cfg still loses gnss.mask to vessel/10-a.conf)
+    """
+  expect_report(files, "--fix vessel/60-b.cfg --fix ./vessel/10-a.conf vessel", 1, report)
+}
+
+test "a fix that still loses makes the exit code 1, with no command" with scenarios {
+  with_files([("vessel/10-a.conf", "x=1"), ("temporary/20-b.conf", "x=2")], () => {
+    arguments = "--fix vessel/10-a.conf vessel temporary"
+    expect section("Plan", arguments) == ["(none)"]
+    expect section("What", arguments) == ["(vessel/10-a.conf still loses x to temporary/20-b.conf)"]
+    expect run_command(arguments).exit_code == 1
+  })
+}
+
+test "a path's folder can be spelled in any way, and a link is the entry itself" with scenarios {
+  with_files([("outside", "x=1")], () => {
+    io.make_folders("vessel")
+    file_details.make_symlink("../outside", "vessel/a.txt")
+    file_details.make_symlink("vessel", "alias")
+    folder = each("alias", "./vessel/", "vessel/../vessel")
+    expect section("Plan", "--fix {folder}/a.txt vessel") == ["mv -i -- vessel/a.txt vessel/a.conf"]
+  })
+}
+
+test "a path with no folder is in the working one" with scenarios {
+  with_files([("a.txt", "x=1")], () => {
+    expect section("Plan", "--fix a.txt .") == ["mv -i -- ./a.txt ./a.conf"]
+  })
+}
+
+test "a path that's no entry of a surveyed folder is refused" with scenarios {
+  files = [
+    ("factory/20-gnss.conf", "[gnss]\nmask = 5\nrate = 1\n"),
+    ("vessel/50-ship.conf", "gnss.mask = 8\n"),
+    ("spare/50-ship.conf", "gnss.mask = 9\n"),
+  ]
+  with_files(files, () => {
+    path = each(
+      "spare/50-ship.conf",
+      "factory/50-ship.conf",
+      "gone/50-ship.conf",
+      "vessel/50-ship.conf/",
+      "vessel",
+      "vessel/.",
+    )
+    expect_refusal(
+      "--fix {path} factory vessel",
+      "{path}: there's no such entry in the surveyed folders",
+    )
+  })
+}
+
+test "a fix has to be a file, and be given once" with scenarios {
+  with_disabled_log(() => {
+    expect_refusal(
+      "--fix temporary/40-log.conf vessel temporary",
+      "temporary/40-log.conf: --fix needs a file or a link to one, but it's a link to /dev/null",
+    )
+    expect_refusal(
+      "--fix vessel/40-log.conf --fix ./vessel/40-log.conf vessel",
+      "./vessel/40-log.conf: this entry is given twice",
+    )
+  })
+}
+
+test "a fix that a link depends on is refused" with scenarios {
+  with_disabled_log(() => {
+    file_details.make_symlink("40-log.conf", "vessel/60-link.conf")
+    expect_refusal(
+      "--fix vessel/40-log.conf factory vessel temporary",
+      "vessel/40-log.conf: the plan would rename it, "
+        + "but the link vessel/60-link.conf depends on its name",
+    )
   })
 }

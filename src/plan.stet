@@ -6,10 +6,8 @@ import ./fragment { Fragment, Name }
 import ./naming
 import ./ranking
 import ./rename { Change }
+import ./request { Request }
 import ./survey { Survey }
-
-// The fragments that the command line names, in its order.
-pub data Request { fixes: List<Size> = [] }
 
 // The fix at `at` gives the key another value than the fragment that decides it.
 pub data Loss { at: Size, key: Key, decider: Size }
@@ -21,12 +19,12 @@ pub data Plan {
   ranked: List<Size>,  // These load in the end.
 }
 
-pub fn make(survey: Survey, request: Request) -> Plan {
+pub fn make(survey: Survey, asked: Request) -> Plan {
   var steps = Draft(survey)
-  ranked = ranking.rank(survey, request.fixes)
+  ranked = ranking.rank(survey, asked.fixes)
   deciders = ranking.find_deciders(survey.fragments, ranked)
   rivals = ranking.find_rivals(survey.fragments, ranked, deciders)
-  unnamed_backups = backup.find_all(survey).difference(Set.of(request.fixes))
+  unnamed_backups = backup.find_all(survey).difference(Set.of(asked.fixes))
 
   // A fragment's rivals rank below it, so by its turn they have their final names. No rename here
   // changes whether another fragment loads.
@@ -44,7 +42,7 @@ pub fn make(survey: Survey, request: Request) -> Plan {
   Plan {
     commands: steps.commands,
     changes: rename.changes_between(survey, steps.survey()),
-    losses: request.fixes.flat_map(at => losses_of(survey.fragments, deciders, at)),
+    losses: asked.fixes.flat_map(at => losses_of(survey.fragments, deciders, at)),
     ranked,
   }
 }

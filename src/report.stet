@@ -8,6 +8,7 @@ import ./fragment { Folder, Fragment, Kind }
 import ./plan { Loss, Plan }
 import ./proposal { Proposal }
 import ./rename { Change, Rename, is_sound }
+import ./request { BadPath }
 import ./show
 import ./survey { Survey, is_all_read, is_neglected, is_unmet }
 import ./warnings { Warning }
@@ -414,4 +415,14 @@ pub fn refusal_line(folders: [Folder], fragments: [Fragment], refusal: Refusal) 
   }
 
   "{path_of(folders, it)}: {reason}"
+}
+
+pub fn bad_path_line(bad: BadPath) -> Text {
+  reason = match bad.problem {
+    :no_entry => "there's no such entry in the surveyed folders"
+    :given_twice => "this entry is given twice"
+    :not_a_file(kind) => "--fix needs a file or a link to one, but it's {describe(kind)}"
+  }
+
+  "{show.name(bad.path)}: {reason}"
 }

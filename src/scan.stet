@@ -5,11 +5,16 @@ import system
 import unix
 import ./document { Document }
 import ./fragment { Folder, Fragment, Kind, Place, Presence }
+import ./request { Named }
 
 const max_link_hops = 40     // Linux gives up after this many.
 const max_path_bytes = 4093  // Linux allows 4,095, and a folder may need "/." added.
 
-pub data Scan { folders: List<Folder>, fragments: List<Fragment> }
+pub data Scan {
+  folders: List<Folder>,
+  fragments: List<Fragment>,
+  stats: List<system.Stat?>,  // These tell the folders from others, however they're spelled.
+}
 
 // Reads the folders, which are given with the lowest priority first. It fails if one can't be
 // listed, since any name in it could hide another. An entry that can't be read is kept, as such.
@@ -64,7 +69,7 @@ pub fn read_folders(paths: [Path]) -> Scan {
     stats.push(io.stat(path))
   }
 
-  var scan = Scan { folders: [], fragments: [] }
+  var scan = Scan { folders: [], fragments: [], stats }
   for layer, path in paths {
     invariant scan.folders.size == layer
 
@@ -207,12 +212,30 @@ fn follow_links(stats: [system.Stat?], start: Path, edit places: List<Place>) {
     if file_details.metadata(link, follow: false)?.kind != :link { return }
 
     path = path_to(file_details.link_target(link), from: folder_part(path)) else return
-    folder = folder_part(path)
-    if io.stat(path_of(concat([folder, "."]))) is some(stat)
-        and layer_of(stats, stat) is some(layer) {
-      places.push_unique(Place { layer, name: path[folder.size..] })
-    }
+    if place_of(stats, path) is some(place) { places.push_unique(place) }
   }
+}
+
+// Returns none if the path's last name isn't in a surveyed folder.
+fn place_of(stats: [system.Stat?], path: [u8]) -> Place? {
+  folder = folder_part(path)
+  stat = try io.stat(path_of(concat([folder, "."])))
+  Place { layer: try layer_of(stats, stat), name: path[folder.size..] }
+}
+
+// Finds the entry that a path names. Its last name isn't followed, even if it's a link.
+pub fn Scan.find_entry(self, path: Path) -> Named {
+  typed = system.raw_name_bytes(path.display())
+  bare = typed.strip_suffix("/") else typed  // A shell completes a folder's name with a slash.
+  place = place_of(@stats, bare) catch e { fail io.error(path, e.reason) }
+  at = @fragments.find_where(it => {
+    place is some(named)
+      and it.layer == named.layer
+      and it.name == named.name
+      and (bare.size == typed.size or it.kind is :folder)
+  })
+
+  Named { path: typed, at }
 }
 
 // Returns a path to a link's target. The targets in a chain can add up to more than a path may
