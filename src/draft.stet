@@ -12,7 +12,8 @@ pub type Obstacle =
   | is_linked(by: Size)  // A rename would break that link.
   | is_backup            // It would be renamed, and neither option names it.
   | no_name
-  | unreadable  // The loader would open it, now or after a command.
+  | still_accepted(Name)  // The loader would accept this, its retired name.
+  | unreadable            // The loader would open it, now or after a command.
 
 // There's no plan, because of the fragment at `at`.
 pub data Refusal { at: Size, obstacle: Obstacle }

@@ -13,6 +13,8 @@ pub fn Rules.accepts_start(self, name: [u8]) -> Bool {
   @loads_dotfiles or not name.starts_with(".")
 }
 
+pub fn Rules.accepts(self, name: [u8]) -> Bool { @accepts_ending(name) and @accepts_start(name) }
+
 // What the loader does with a fragment. Where several reasons apply, it's the first of these.
 pub type Verdict =
   | wrong_ending
@@ -122,7 +124,7 @@ pub fn judge(rules: Rules, fragments: [Fragment]) -> List<Verdict> {
 
 // Finds the entry that the loader opens under a name.
 pub fn find_opened(rules: Rules, fragments: [Fragment], name: Name) -> Size? {
-  if not rules.accepts_ending(name) or not rules.accepts_start(name) { return none }
+  if not rules.accepts(name) { return none }
 
   var top: Size? = none
   for at, it in fragments {

@@ -6,8 +6,8 @@ must only panic explicitly
 import cli
 import io
 import system
-import ./loader { Rules }
 import ./draft { Refusal }
+import ./loader { Rules }
 import ./plan { Plan }
 import ./report { Report }
 import ./request { BadPath }
@@ -16,16 +16,22 @@ import ./survey { Survey }
 
 // Shows which configuration fragments load, in what order, and why the others don't.
 data Options {
-  folders: Folders,       // the loader's folders, lowest priority first
-  endings: List<Ending>,  // an ending that the loader accepts, in place of .conf
-  dotfiles: Bool,         // the loader accepts names that start with a dot
-  all: Bool,              // also suggest renames for what doesn't look like a fix
-  plan: Bool,             // give one list of commands that puts all the fixes in order
-  fixes: List<cli.File>,  // plan to make this file load, and outrank the rest of its folder
-} where not all or (not plan and fixes.is_empty()), "--all can't be given with a plan"
+  folders: Folders,          // the loader's folders, lowest priority first
+  endings: List<Ending>,     // an ending that the loader accepts, in place of .conf
+  dotfiles: Bool,            // the loader accepts names that start with a dot
+  all: Bool,                 // also suggest renames for what doesn't look like a fix
+  plan: Bool,                // give one list of commands that puts all the fixes in order
+  fixes: List<cli.File>,     // plan to make this file load, and outrank the rest of its folder
+  retirees: List<cli.File>,  // plan to switch this entry off first, by adding .off to its name
+}
+  where not all or (not plan and fixes.is_empty() and retirees.is_empty()),
+    "--all can't be given with a plan"
 
 Options is cli.Cli {
-  folders as "FOLDER", endings as "-e --ending TEXT", fixes as "--fix PATH"
+  folders as "FOLDER",
+  endings as "-e --ending TEXT",
+  fixes as "--fix PATH",
+  retirees as "--retire PATH"
 }
 
 type Folders = List<cli.File> where it.size > 0
@@ -40,11 +46,12 @@ fn Options.rules(self) -> Rules {
   Rules { endings, loads_dotfiles: @dotfiles }
 }
 
-fn Options.wants_plan(self) -> Bool { @plan or not @fixes.is_empty() }
+fn Options.wants_plan(self) -> Bool { @plan or not @fixes.is_empty() or not @retirees.is_empty() }
 
 fn plan_for(options: Options, found: Scan, present: Survey) -> Plan {
   to_fix = options.fixes.map(file => found.find_entry(file.path()))
-  plan.make(present, request.check(present, to_fix))
+  to_retire = options.retirees.map(file => found.find_entry(file.path()))
+  plan.make(present, request.check(present, to_fix, to_retire))
 }
 
 fn main() -> u8 {

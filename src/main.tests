@@ -606,7 +606,7 @@ test "an unreadable fragment leaves no plan and no report" with scenarios {
 
 test "--all can't be given with a plan" with scenarios {
   with_files([("etc/a.conf", "x=1")], () => {
-    result = run_command("--all {each("--plan", "--fix etc/a.conf")} etc")
+    result = run_command("--all {each("--plan", "--fix etc/a.conf", "--retire etc/a.conf")} etc")
     expect result.exit_code == 2 and result.stdout == ""
     expect result.stderr.contains("--all can't be given with a plan")
   })
@@ -717,6 +717,133 @@ test "a fix that a link depends on is refused" with scenarios {
       "--fix vessel/40-log.conf factory vessel temporary",
       "vessel/40-log.conf: the plan would rename it, "
         + "but the link vessel/60-link.conf depends on its name",
+    )
+  })
+}
+
+test "a plan retires a backup and switches on a fix, whose text gets its warning" with scenarios {
+  files = [
+    ("factory/20-gnss.conf", "[gnss]\nmask = 5\nrate = 1\n"),
+    ("vessel/30-imu.conf", "imu.filter = fast\n"),
+    ("vessel/30-imu.old.conf", "imu.filter = medium\n"),
+    ("vessel/50-ship.conf.txt", "gnss.rate = 5\nasked for by the bridge\n"),
+    ("temporary/80-trial.conf", "gnss.rate = 10\n"),
+  ]
+  report = """
+    Folders, lowest priority first
+      factory
+      vessel
+      temporary
+
+    Loaded, in order
+      1  factory/20-gnss.conf     partly overridden by temporary/80-trial.conf
+      2  vessel/30-imu.conf       overridden by vessel/30-imu.old.conf
+      3  vessel/30-imu.old.conf   in effect
+      4  temporary/80-trial.conf  in effect
+
+    Skipped
+      vessel/50-ship.conf.txt  doesn't end in .conf
+
+    Final settings
+      gnss.mask = 5  (factory/20-gnss.conf:2)
+      gnss.rate = 10  (temporary/80-trial.conf:1)
+          overrides 1  (factory/20-gnss.conf:3)
+      imu.filter = medium  (vessel/30-imu.old.conf:1)
+          overrides fast  (vessel/30-imu.conf:1)
+
+    Warnings
+      vessel/30-imu.old.conf looks like a backup copy, but it loads, and has the last word on imu.filter
+      vessel/50-ship.conf.txt:2 isn't a setting, a heading or a comment, so it's ignored
+
+    Plan, to run in this order
+      mv -i -- vessel/30-imu.old.conf vessel/30-imu.old.conf.off
+      mv -i -- vessel/50-ship.conf.txt vessel/50-ship.conf
+
+    What the plan changes
+      imu.filter changes from medium to fast
+      (vessel/50-ship.conf.txt still loses gnss.rate to temporary/80-trial.conf)
+    """
+  expect_report(
+    files,
+    "--fix vessel/50-ship.conf.txt --retire vessel/30-imu.old.conf factory vessel temporary",
+    1,
+    report,
+  )
+}
+
+test "retiring uncovers a namesake, whose rename keeps the next one hidden" with scenarios {
+  files = [
+    ("factory/30-imu.conf", "imu.filter = slow\nimu.heater = on\n"),
+    ("factory/40-tune.conf", "imu.rate = 100\n"),
+    ("vessel/30-imu.conf", "imu.filter = medium\nimu.rate = 150\nimu.rate = 200\n"),
+    ("temporary/30-imu.conf", "imu.filter = fast\nimu.trace = on\n"),
+    ("temporary/30-imu.conf.off", "imu.filter = raw\n"),
+  ]
+  report = """
+    Folders, lowest priority first
+      factory
+      vessel
+      temporary
+
+    Loaded, in order
+      1  temporary/30-imu.conf  in effect
+      2  factory/40-tune.conf   in effect
+
+    Skipped
+      factory/30-imu.conf        hidden by its namesake temporary/30-imu.conf
+      vessel/30-imu.conf         hidden by its namesake temporary/30-imu.conf
+      temporary/30-imu.conf.off  doesn't end in .conf
+
+    Final settings
+      imu.filter = fast  (temporary/30-imu.conf:1)
+      imu.rate = 100  (factory/40-tune.conf:1)
+      imu.trace = on  (temporary/30-imu.conf:2)
+
+    Warnings
+      vessel/30-imu.conf:2 sets imu.rate to 150, but line 3 replaces that with 200
+
+    Plan, to run in this order
+      mv -i -- temporary/30-imu.conf temporary/30-imu.conf.off2
+      mv -i -- vessel/30-imu.conf vessel/41-imu.conf
+      ln -s -- /dev/null vessel/30-imu.conf
+
+    What the plan changes
+      imu.filter changes from fast to medium
+      imu.rate changes from 100 to 200
+      imu.trace is no longer set
+    """
+  expect_report(files, "--retire temporary/30-imu.conf factory vessel temporary", 1, report)
+}
+
+test "retiring a link to /dev/null lets the highest namesake load" with scenarios {
+  with_disabled_log(() => {
+    arguments = "--retire temporary/40-log.conf factory vessel temporary"
+    expect section("Plan", arguments)
+      == ["mv -i -- temporary/40-log.conf temporary/40-log.conf.off"]
+    expect section("What", arguments) == ["log.level is set to debug"]
+  })
+}
+
+test "a folder can be retired, with a slash after its name" with scenarios {
+  with_files([("etc/a.conf/notes", "")], () => {
+    expect section("Plan", "--retire etc/a.conf/ etc") == ["mv -i -- etc/a.conf etc/a.conf.off"]
+  })
+}
+
+test "only an accepted name is retired, and only to one that isn't" with scenarios {
+  with_files([("etc/a.conf", ""), ("etc/.b.conf", ""), ("etc/c.txt", "")], () => {
+    path = each("etc/.b.conf", "etc/c.txt")
+    expect_refusal(
+      "--retire {path} etc",
+      "{path}: it can't be retired, since the loader already ignores its name",
+    )
+    expect_refusal(
+      "--retire etc/a.conf {each("--ending=", "-e .conf -e .off")} etc",
+      "etc/a.conf: it can't be retired, since the loader would accept a.conf.off",
+    )
+    expect_refusal(
+      "{each("--fix", "--retire")} etc/a.conf --retire etc/a.conf etc",
+      "etc/a.conf: this entry is given twice",
     )
   })
 }

@@ -23,6 +23,17 @@ pub fn propose(rules: Rules, name: [u8], rival: [u8], taken: Set<Name>) -> Name?
   names.first_where(it => it.size <= max_name_bytes and it[..] > rival)
 }
 
+// Adds .off to a name, or .off2 and so on if that's taken. Returns none if that makes it too long.
+pub fn retired(name: [u8], taken: Set<Name>) -> Name? {
+  var new = concat([name, ".off"]), number = 1
+  while taken.has(new) {
+    number += 1
+    new = concat([name, ".off{number}"])
+  }
+
+  if new.size <= max_name_bytes { new } else { none }
+}
+
 // Lists names without an ending, those most like `stem` first.
 fn stems_to_try(stem: [u8], rival: [u8]) -> List<Name> {
   proved require stem.is_empty() or starts_without_dot(stem)

@@ -43,3 +43,11 @@ test "any name can be mended, under any rules" (name: List<u8>, rival: List<u8>,
   expect rules.accepts_start(proposed) and rules.accepts_ending(proposed)
   expect proposed > rival and proposed != name and proposed.size <= 255
 }
+
+test "a retired name gets the first free number, and fits in a folder" {
+  expect retired("a", Set()) == "a.off".bytes
+  taken = Set.of(["a.off", "a.off2", "a.off4"].map(it => copy it.bytes))
+  expect retired("a", taken) == "a.off3".bytes
+  expect retired("a".repeat(251), Set())?.size == 255
+  expect retired("a".repeat(252), Set()) is none
+}

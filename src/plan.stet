@@ -21,7 +21,10 @@ pub data Plan {
 
 pub fn make(survey: Survey, asked: Request) -> Plan {
   var steps = Draft(survey)
-  ranked = ranking.rank(survey, asked.fixes)
+  for at in asked.retirees { retire(edit steps, at) }
+
+  retired = steps.survey()
+  ranked = ranking.rank(retired, asked.fixes)
   deciders = ranking.find_deciders(survey.fragments, ranked)
   rivals = ranking.find_rivals(survey.fragments, ranked, deciders)
   unnamed_backups = backup.find_all(survey).difference(Set.of(asked.fixes))
@@ -31,7 +34,7 @@ pub fn make(survey: Survey, asked: Request) -> Plan {
   for at in ranked {
     it = steps.fragments[at]
     rival = last_name(steps.fragments, rivals[at])
-    if survey.verdicts[at] is :loaded and (rivals[at].is_empty() or rival < it.name) { continue }
+    if retired.verdicts[at] is :loaded and (rivals[at].is_empty() or rival < it.name) { continue }
     if unnamed_backups.has(at) { fail Refusal { at, obstacle: :is_backup } }
 
     name = naming.propose(steps.rules, it.name, rival, steps.taken)
@@ -45,6 +48,13 @@ pub fn make(survey: Survey, asked: Request) -> Plan {
     losses: asked.fixes.flat_map(at => losses_of(survey.fragments, deciders, at)),
     ranked,
   }
+}
+
+fn retire(edit steps: Draft, at: Size) {
+  name = naming.retired(steps.fragments[at].name, steps.taken)
+    else fail Refusal { at, obstacle: :no_name }
+  if steps.rules.accepts(name) { fail Refusal { at, obstacle: :still_accepted(name) } }
+  _ = steps.rename(at, name)
 }
 
 // Returns the name that sorts last among some fragments, which is empty if there are none.

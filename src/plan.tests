@@ -1,7 +1,11 @@
 import ./helpers { entry, file, linked, survey_of }
 
-fn commands_for(take fragments: List<Fragment>, fixes: [Size] = []) -> List<Text> {
-  make(survey_of(fragments), Request { fixes }).commands.map(command => match command {
+fn commands_for(
+  take fragments: List<Fragment>,
+  fixes: [Size] = [],
+  retirees: [Size] = [],
+) -> List<Text> {
+  make(survey_of(fragments), Request { fixes, retirees }).commands.map(command => match command {
     :rename(at, name) => "mv {at} {name.utf8_lossy()}"
     :disable(at) => "ln {at}"
   })
@@ -96,4 +100,36 @@ test "losses go by the order of the fixes and then by key, and name the decider"
   losses = make(it, Request { fixes: [1, 0, 2] }).losses
   expect losses.map(loss => "{loss.at} {loss.key.utf8_lossy()} {loss.decider}")
     == ["1 x 2", "0 y 2", "0 z 2"]
+}
+
+test "retiring comes first, in the order given, and a name is taken in every folder" {
+  fragments = [entry(0, "a.conf"), entry(1, "a.conf"), entry(0, "b.txt"), entry(2, "a.conf.off")]
+  expect commands_for(fragments, fixes: [2], retirees: [1, 0])
+    == ["mv 1 a.conf.off2", "mv 0 a.conf.off3", "mv 2 b.conf"]
+}
+
+test "a fix that retiring uncovers needs no rename" {
+  expect commands_for([entry(0, "a.conf"), entry(1, "a.conf")], fixes: [0], retirees: [1])
+    == ["mv 1 a.conf.off"]
+}
+
+test "the name that a retired entry gives up isn't given to a fix" {
+  expect commands_for([entry(0, "a.txt"), entry(0, "a.conf")], fixes: [0], retirees: [1])
+    == ["mv 1 a.conf.off", "mv 0 a-2.conf"]
+}
+
+test "retiring can't uncover something unreadable, even for one command" {
+  fragments = [entry(0, "a.conf", :unreadable("no")), entry(1, "a.conf")]
+  expect commands_for(fragments, retirees: [1, 0]) fails Refusal { at: 0, obstacle: :unreadable }
+  expect commands_for(fragments, retirees: [0, 1]) == ["mv 0 a.conf.off", "mv 1 a.conf.off2"]
+}
+
+test "nothing is retired if a link depends on it, or if its new name is too long" {
+  expect commands_for([entry(0, "a.conf"), linked(entry(0, "b.conf"), 0, "a.conf")], retirees: [
+    1, 0,
+  ]) fails Refusal { at: 0, obstacle: :is_linked(1) }
+  expect commands_for([entry(0, "a".repeat(247) + ".conf")], retirees: [0]) fails Refusal {
+    at: 0,
+    obstacle: :no_name,
+  }
 }

@@ -411,6 +411,7 @@ pub fn refusal_line(folders: [Folder], fragments: [Fragment], refusal: Refusal) 
     :is_backup =>
       "the plan would rename it, but it looks like a backup. Give it to --fix or --retire"
     :no_name => "the plan would rename it, but no name that's short enough was found"
+    :still_accepted(name) => "it can't be retired, since the loader would accept {show.name(name)}"
     :unreadable => "the loader would open it, but it's {describe(it.kind)}"
   }
 
@@ -422,6 +423,7 @@ pub fn bad_path_line(bad: BadPath) -> Text {
     :no_entry => "there's no such entry in the surveyed folders"
     :given_twice => "this entry is given twice"
     :not_a_file(kind) => "--fix needs a file or a link to one, but it's {describe(kind)}"
+    :not_accepted => "it can't be retired, since the loader already ignores its name"
   }
 
   "{show.name(bad.path)}: {reason}"
