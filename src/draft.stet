@@ -9,8 +9,9 @@ pub type Command =
   | disable(at: Size)             // A link to /dev/null takes the path that it has left.
 
 pub type Obstacle =
-  | is_linked(by: Size)  // A rename would break that link.
-  | is_backup            // It would be renamed, and neither option names it.
+  | is_linked(by: Size)      // A rename would break that link.
+  | is_passed(by: List<u8>)  // It's a folder on the way along that path.
+  | is_backup                // It would be renamed, and neither option names it.
   | no_name
   | still_accepted(Name)  // The loader would accept this, its retired name.
   | unreadable            // The loader would open it, now or after a command.
@@ -25,14 +26,14 @@ pub type Draft {
   pub readonly taken: Set<Name>,  // A name stays here even once it's given up.
 }
 
-pub fn Draft.new(survey: Survey) -> Draft {
+pub fn Draft.new(survey: Survey, reserved: Set<Name>) -> Draft {
   if survey.find_unread() is some(at) { fail Refusal { at, obstacle: :unreadable } }
 
   Draft {
     rules: survey.rules,
     fragments: survey.fragments,
     commands: [],
-    taken: fragment.names_in_use(survey.fragments),
+    taken: fragment.names_in_use(survey.fragments).union(reserved),
   }
 }
 

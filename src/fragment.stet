@@ -20,6 +20,9 @@ pub type Kind =
 // A name in one of the surveyed folders, which needn't exist.
 pub data Place { layer: Size, name: Name }
 
+// Following `path`, which is a link or a surveyed folder, uses `place` as a folder on the way.
+pub data Passage { path: List<u8>, place: Place }
+
 pub data Fragment {
   layer: Size,  // The position of its folder. A higher layer has priority.
   name: Name,

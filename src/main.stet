@@ -51,7 +51,9 @@ fn Options.wants_plan(self) -> Bool { @plan or not @fixes.is_empty() or not @ret
 fn plan_for(options: Options, found: Scan, present: Survey) -> Plan {
   to_fix = options.fixes.map(file => found.find_entry(file.path()))
   to_retire = options.retirees.map(file => found.find_entry(file.path()))
-  plan.make(present, request.check(present, to_fix, to_retire))
+  asked = request.check(present, to_fix, to_retire)
+  retires_folder = asked.retirees.any(at => present.fragments[at].kind is :folder)
+  plan.make(present, asked, if retires_folder { found.find_passages() } else { [] })
 }
 
 fn main() -> u8 {

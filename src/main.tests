@@ -847,3 +847,34 @@ test "only an accepted name is retired, and only to one that isn't" with scenari
     )
   })
 }
+
+test "a folder isn't retired if a link goes through it" with scenarios {
+  with_files([("etc/a.conf/inner/b", "x=1")], () => {
+    file_details.make_symlink("etc/a.conf/inner", "shortcut")
+    file_details.make_symlink(each("a.conf/inner/b", "a.conf/", "../shortcut/b"), "etc/b.conf")
+    expect_refusal(
+      "--retire etc/a.conf etc",
+      "etc/a.conf: the plan would rename it, but the way to etc/b.conf goes through it",
+    )
+  })
+}
+
+test "a folder isn't retired if a surveyed folder is reached through it" with scenarios {
+  with_files([("etc/a.conf/b.conf", "x=1")], () => {
+    file_details.make_symlink("etc/a.conf", "shortcut")
+    folder = each("etc/a.conf", "shortcut")
+    expect_refusal(
+      "--retire etc/a.conf etc {folder}",
+      "etc/a.conf: the plan would rename it, but the way to {folder} goes through it",
+    )
+  })
+}
+
+test "a retired folder brings no link and no missing folder to life" with scenarios {
+  with_files([("etc/a.conf/b.conf", "x=1")], () => {
+    file_details.make_symlink("a.conf.off/b.conf", "etc/b.conf")
+    file_details.make_symlink("loop/loop", "etc/loop")
+    expect section("Plan", "--retire etc/a.conf etc etc/a.conf.off2")
+      == ["mv -i -- etc/a.conf etc/a.conf.off3"]
+  })
+}

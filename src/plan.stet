@@ -2,7 +2,7 @@
 import ./backup
 import ./document { Key }
 import ./draft { Command, Draft, Refusal }
-import ./fragment { Fragment, Name }
+import ./fragment { Fragment, Name, Passage, Place }
 import ./naming
 import ./ranking
 import ./rename { Change }
@@ -19,9 +19,9 @@ pub data Plan {
   ranked: List<Size>,  // These load in the end.
 }
 
-pub fn make(survey: Survey, asked: Request) -> Plan {
-  var steps = Draft(survey)
-  for at in asked.retirees { retire(edit steps, at) }
+pub fn make(survey: Survey, asked: Request, passages: [Passage] = []) -> Plan {
+  var steps = Draft(survey, Set.of(passages.map(it => it.place.name)))
+  for at in asked.retirees { retire(edit steps, at, passages) }
 
   retired = steps.survey()
   ranked = ranking.rank(retired, asked.fixes)
@@ -50,9 +50,14 @@ pub fn make(survey: Survey, asked: Request) -> Plan {
   }
 }
 
-fn retire(edit steps: Draft, at: Size) {
-  name = naming.retired(steps.fragments[at].name, steps.taken)
-    else fail Refusal { at, obstacle: :no_name }
+fn retire(edit steps: Draft, at: Size, passages: [Passage]) {
+  it = steps.fragments[at]
+  place = Place { layer: it.layer, name: it.name }
+  if it.kind is :folder and passages.first_where(each => each.place == place) is some(passage) {
+    fail Refusal { at, obstacle: :is_passed(passage.path) }
+  }
+
+  name = naming.retired(it.name, steps.taken) else fail Refusal { at, obstacle: :no_name }
   if steps.rules.accepts(name) { fail Refusal { at, obstacle: :still_accepted(name) } }
   _ = steps.rename(at, name)
 }

@@ -408,6 +408,7 @@ pub fn refusal_line(folders: [Folder], fragments: [Fragment], refusal: Refusal) 
   reason = match refusal.obstacle {
     :is_linked(by) =>
       "the plan would rename it, but the link {path_of(folders, fragments[by])} depends on its name"
+    :is_passed(by) => "the plan would rename it, but the way to {show.name(by)} goes through it"
     :is_backup =>
       "the plan would rename it, but it looks like a backup. Give it to --fix or --retire"
     :no_name => "the plan would rename it, but no name that's short enough was found"

@@ -4,7 +4,7 @@ import io
 import system
 import unix
 import ./document { Document }
-import ./fragment { Folder, Fragment, Kind, Place, Presence }
+import ./fragment { Folder, Fragment, Kind, Name, Passage, Place, Presence }
 import ./request { Named }
 
 const max_link_hops = 40     // Linux gives up after this many.
@@ -236,6 +236,59 @@ pub fn Scan.find_entry(self, path: Path) -> Named {
   })
 
   Named { path: typed, at }
+}
+
+// Finds what the surveyed folders and their entries are reached through. Only the rename of a
+// folder can change that, so the scan itself doesn't look.
+pub fn Scan.find_passages(self) -> List<Passage> {
+  var passages = List<Passage>()
+  for folder in @folders {
+    for place in places_passed(@stats, folder.path_to(".")) {
+      passages.push(Passage { path: folder.path, place })
+    }
+  }
+
+  for it in @fragments {
+    path = @folders[it.layer].path_to(it.name)
+    for place in places_passed(@stats, path) { passages.push(Passage { path, place }) }
+  }
+
+  passages
+}
+
+// Follows a path a name at a time, as Linux does, and notes each name in a surveyed folder that's
+// used as a folder, even if it's missing.
+fn places_passed(stats: [system.Stat?], start: [u8]) -> List<Place> {
+  var places = List<Place>(), folder: List<u8> = [], ahead = List<Name>(), hops = 0
+  turn_to(start, edit folder, edit ahead)
+  while ahead.pop() is some(name) {
+    path = path_to(name, from: folder) else break
+    own = {
+      if not ahead.is_empty() and place_of(stats, path) is some(place) { places.push(place) }
+      file_details.metadata(path_of(path), follow: false)
+    } catch io.Error { reason: :denied | :invalid, .. } {
+      none  // The way can go no further.
+    }
+
+    if own?.kind == :folder {
+      folder = concat([path, "/"])
+    } else if own?.kind == :link and hops < max_link_hops {
+      hops += 1
+      turn_to(file_details.link_target(path_of(path)), edit folder, edit ahead)
+    } else {
+      break
+    }
+  }
+
+  places
+}
+
+// Puts a path's names on the stack of those that are still to be followed from `folder`.
+fn turn_to(path: [u8], edit folder: List<u8>, edit ahead: List<Name>) {
+  if path.starts_with("/") { folder = ['/'] }
+  for name in reverse path.split('/').list() {
+    ahead.push(if name.is_empty() { ['.'] } else { name })
+  }
 }
 
 // Returns a path to a link's target. The targets in a chain can add up to more than a path may
