@@ -1,8 +1,9 @@
 #!/usr/bin/env python3
 """Surveys random folders on the real disk, and compares each report with a plain loader.
 
-Each suggested rename is run in a shell, to see that it does just what the report said.
+Each suggested rename and each plan is run in a shell, to see that it does just what the report said.
 """
+import itertools
 import os
 import random
 import re
@@ -16,6 +17,7 @@ NAMES = [
     b"Z.conf", b"zz.conf", b"\xff'.conf", "\u00e9.conf".encode(), b"20-a.old.conf",
     b"20-a.conf.txt", b"21-a.CONF", b"30-c", b"30-c.conf", b".30-c.conf", b"$x \n.txt",
     b"20-a.cfg", b"21-a.conf~", b"20-a.conf.off", b"21-a.conf.off2", b"30-c.disabled",
+    b"100-b.old.conf",
 ]
 VALUES = ["0", "1", "2", "a = b # c", '"1"', "", "1\rx = 2"]
 
@@ -41,7 +43,12 @@ WORD = r"(\$'(?:[^'\\]|\\.)*'|'[^']*'|[^\s']+)"
 PHRASES = [
     "hidden by", "disabled by", "it's also", "partly overridden", "overrides", "this also lets",
     "depends on its name", "starts with a dot", "backup copy", "loads before", "isn't a setting",
-    "NUL byte", "--all adds", "has a CR", "replaces that", "nothing loads",
+    "NUL byte", "--all adds", "has a CR", "replaces that", "nothing loads", "ln -s", ".off2\n",
+    "still loses", "no longer set",
+]
+REFUSALS = [
+    "no such entry", "given twice", "needs a file", "already ignores", "would accept",
+    "looks like a backup", "depends on its name",
 ]
 
 
@@ -280,6 +287,16 @@ def expect_equal(got, expected):
     assert got == expected, f"\n     got: {got}\nexpected: {expected}"
 
 
+def change_lines(before, after):
+    for key in sorted({*before.values, *after.values}):
+        if key not in after.values:
+            yield f"{key} is no longer set"
+        elif key not in before.values:
+            yield f"{key} is set to {after.values[key]}"
+        elif before.values[key] != after.values[key]:
+            yield f"{key} changes from {before.values[key]} to {after.values[key]}"
+
+
 def check_rename(command, notes, before):
     """Runs a suggested command, and undoes it. Returns the new name."""
     source, target = map(unquote, re.fullmatch(f"mv -i -- {WORD} {WORD}", command).groups())
@@ -296,14 +313,7 @@ def check_rename(command, notes, before):
 
     expected = [f"(this also lets {quote(path)} load, which the old name hides)"
                 for path in after.order if path not in [target, *before.order]]
-    for key in sorted({*before.values, *after.values}):
-        if key not in after.values:
-            expected.append(f"{key} is no longer set")
-        elif key not in before.values:
-            expected.append(f"{key} is set to {after.values[key]}")
-        elif before.values[key] != after.values[key]:
-            expected.append(f"{key} changes from {before.values[key]} to {after.values[key]}")
-    expect_equal(notes, expected)
+    expect_equal(notes, [*expected, *change_lines(before, after)])
     os.rename(target, source)
     return name
 
@@ -343,15 +353,19 @@ def cells(pattern, lines):
     return [re.fullmatch(pattern, line).groups() for line in lines]
 
 
-def check(rules, for_all, folders=FOLDERS):
-    loader = Loader(rules)
-    exit_code, report = survey(rules.options + ["--all"] * for_all + folders)
+def check_present(report, loader):
     expect_equal(cells(rf" *(\d+)  {WORD}  +(.*)", report["Loaded"]),
                  [(str(number), quote(path), loader.outcome(path))
                   for number, path in enumerate(loader.order, 1)])
     expect_equal(cells(rf"{WORD}  +(.*)", report["Skipped"]),
                  [(quote(path), reason) for path, reason in loader.reasons.items()])
     expect_equal(report["Final"], list(loader.final_lines()))
+
+
+def check(rules, for_all, folders=FOLDERS):
+    loader = Loader(rules)
+    exit_code, report = survey(rules.options + ["--all"] * for_all + folders)
+    check_present(report, loader)
     has_advice = check_advice(report["Suggested"], loader, for_all)
     commands = [re.match(f"mv -i -- {WORD}", line) for line in report["Suggested"]]
     renamed = [unquote(command[1]) for command in commands if command]
@@ -359,10 +373,163 @@ def check(rules, for_all, folders=FOLDERS):
     expect_equal(exit_code, 1 if has_advice or report["Warnings"] else 0)
 
 
+class Refused(Exception):
+    """Holds the path, and some words of the reason."""
+
+
+def undo(commands):
+    for command in reversed(commands):
+        paths = [unquote(word) for word in re.findall(WORD, command)[3:]]
+        os.rename(*reversed(paths)) if command.startswith("mv ") else os.remove(paths[1])
+
+
+def new_names(rules, name, rival):
+    """Lists stems that a suggestion would try for one of NAMES, each with its ending."""
+    name = name.lstrip(b".")
+    splits = [(name.removesuffix(end), end) for end in rules.endings if name.endswith(end)]
+    splits += [(name[:name.lower().find(end.lower())], end)
+               for end in rules.endings if end.lower() in name.lower()]
+    stem, ending = [*splits, (re.sub(rb"\.[A-Za-z]*\Z", b"", name), rules.endings[0])][0]
+    label, digits = re.sub(rb"^\d*[-_. ]*", b"", stem), re.match(rb"\d*", rival)[0]
+    prefixes = [b"%0*d" % (len(digits), int(digits) + 1)] if digits.strip(b"9") else []
+    prefixes += [b"99", b"zz", re.match(rb"[z-\xff]*", rival)[0] + b"z"]
+    stems = [stem] + [prefix + b"-" + it for it in (label, b"fix") if it for prefix in prefixes]
+    return [(stem, ending) for stem in stems if stem]
+
+
+class Planner:
+    """Plans by the ticket's words. It makes each change on the disk, and then loads it all again."""
+
+    def __init__(self, before, fixes, retirees):
+        self.before, self.rules, self.commands = before, before.rules, []
+        self.fixes, self.retirees = fixes, retirees
+        self.linked = [it for path in before.paths for it in names_followed(path)]
+        self.taken = set(map(os.path.basename, before.paths + self.linked))
+        try:
+            self.check_paths()
+            for path in retirees:
+                self.retire(path)
+            self.put_in_order()
+        finally:
+            undo(self.commands)
+
+    def check_paths(self):
+        given = self.fixes + self.retirees
+        for index, path in enumerate(given):
+            if not os.path.lexists(path):
+                raise Refused(path, "no such entry")
+            if path in given[:index]:
+                raise Refused(path, "given twice")
+            if index < len(self.fixes) and not os.path.isfile(path):
+                raise Refused(path, "needs a file")
+            if index >= len(self.fixes) and self.before.reason_to_ignore(path, highest=path):
+                raise Refused(path, "already ignores")
+
+    def free_name(self, stem, separator, ending):
+        numbers = itertools.chain([b""], (separator + b"%d" % it for it in itertools.count(2)))
+        return next(stem + it + ending for it in numbers if stem + it + ending not in self.taken)
+
+    def move(self, path, name):
+        if path in self.linked:
+            raise Refused(path, "depends on its name")
+        target = os.path.dirname(path) + b"/" + name
+        os.rename(path, target)
+        self.taken.add(name)
+        self.commands.append(f"mv -i -- {quote(path)} {quote(target)}")
+        return target
+
+    def retire(self, path):
+        name = self.free_name(os.path.basename(path) + b".off", b"", b"")
+        if not self.before.reason_to_ignore(name, highest=name):
+            raise Refused(path, "would accept")
+        self.move(path, name)
+
+    def rank(self, path):
+        as_fix = self.fixes.index(path) if path in self.fixes else -1
+        return layer_of(path), as_fix, os.path.basename(path)
+
+    def put_in_order(self):
+        ranked = sorted({*Loader(self.rules).order, *self.fixes}, key=self.rank)
+        self.values = {path: {key: value for key, (value, _) in settings_in(path).items()}
+                       for path in ranked}
+        self.deciders = {key: path for path in ranked for key in self.values[path]}
+        self.moved = {path: path for path in ranked}
+        for path in ranked:
+            rivals = [self.moved[other] for other in ranked
+                      if any(self.deciders[key] == path for key in self.lost_keys(other))]
+            order = Loader(self.rules).order
+            if path in order and not set(rivals) & set(order[order.index(path):]):
+                continue
+            if self.before.is_backup(path) and path not in self.fixes:
+                raise Refused(path, "looks like a backup")
+
+            last = max(map(os.path.basename, rivals), default=b"")
+            names = [self.free_name(stem, b"-", ending)
+                     for stem, ending in new_names(self.rules, os.path.basename(path), last)]
+            self.moved[path] = self.move(path, next(name for name in names if name > last))
+            if set(Loader(self.rules).order) - {*order, self.moved[path]}:
+                os.symlink("/dev/null", path)
+                self.commands.append(f"ln -s -- /dev/null {quote(path)}")
+
+    def final_values(self):
+        return {key: self.values[path][key] for key, path in self.deciders.items()}
+
+    def lost_keys(self, path):
+        finals = self.final_values()
+        return sorted(key for key, value in self.values[path].items() if finals[key] != value)
+
+
+def pick_paths(rng, present, suitable):
+    """Picks up to three paths, and now and then one that may be refused."""
+    paths = rng.sample(suitable, min(len(suitable), rng.randrange(4)))
+    return paths + [rng.choice([*present, b"vessel/gone.conf"])] * (rng.random() < 0.1)
+
+
+def check_plan(rules, rng):
+    before = Loader(rules)
+    fixes = pick_paths(rng, before.paths, list(filter(os.path.isfile, before.paths)))
+    accepted = [path for path in before.paths if not before.reason_to_ignore(path, highest=path)]
+    retirees = pick_paths(rng, before.paths, [path for path in accepted if path not in fixes])
+    spelling = rng.choice([b"", b"./", b"link-to-"])
+    arguments = rules.options + ["--plan"] * (not fixes and not retirees)
+    arguments += [b"--retire=" + spelling + path for path in retirees]
+    arguments += [b"--fix=" + spelling + path for path in fixes]
+    arguments += rng.choice([FOLDERS, with_repeats(rng)])
+    try:
+        plan = Planner(before, fixes, retirees)
+    except Refused as refusal:
+        path, reason = refusal.args
+        run = subprocess.run([os.environ["PROGRAM"], *arguments], capture_output=True, text=True)
+        assert (run.returncode, run.stdout) == (2, ""), run
+        named, said = re.fullmatch(f"fragments: {WORD}: (.*)\n", run.stderr).groups()
+        assert unquote(named) in (path, spelling + path) and reason in said, run
+        refusals[reason] += 1
+        return
+
+    exit_code, report = survey(arguments)
+    check_present(report, before)
+    expect_equal(report["Warnings"], list(before.warning_lines(plan.moved)))
+    expect_equal(report["Plan"], plan.commands)
+    losses = [f"({quote(path)} still loses {key} to {quote(plan.deciders[key])})"
+              for path in fixes for key in plan.lost_keys(path)]
+    expect_equal(exit_code, 1 if report["Warnings"] or plan.commands or losses else 0)
+
+    subprocess.run(["bash", "-ec", "\n".join(report["Plan"])], check=True, stdin=subprocess.DEVNULL)
+    after = Loader(rules)
+    new_links = sum(command.startswith("ln ") for command in plan.commands)
+    expect_equal(len(after.paths), len(before.paths) + new_links)
+    expect_equal(sorted(after.order), sorted(plan.moved.values()))
+    expect_equal(after.values, plan.final_values())
+    expect_equal(report["What"], [*change_lines(before, after), *losses])
+    expect_equal(survey(rules.options + ["--plan"] + FOLDERS)[1]["Plan"], [])
+    undo(plan.commands)
+    seen["commands"] += len(plan.commands)
+
+
 for folder in FOLDERS:
     os.symlink(folder, b"link-to-" + folder)
 
-seen = Counter()
+seen, refusals = Counter(), Counter()
 for seed in range(400):
     rng = random.Random(seed)
     make_folders(rng)
@@ -371,7 +538,10 @@ for seed in range(400):
         check(DEFAULT_RULES, for_all=False)
         check(rng.choice(OTHER_RULES), for_all=rng.random() < 0.5)
         check(DEFAULT_RULES, for_all=False, folders=with_repeats(rng))
+        for rules in [DEFAULT_RULES] * 4 + rng.sample(OTHER_RULES, 2):
+            check_plan(rules, rng)
     except Exception:
         print(f"The folders of seed {seed} gave a wrong report.")
         raise
 assert seen["renames"] > 2000 and all(seen[phrase] >= 10 for phrase in PHRASES), seen
+assert seen["commands"] > 2000 and all(refusals[it] >= 10 for it in REFUSALS), (seen, refusals)
