@@ -60,6 +60,12 @@ def expect_no_report(folder):
     assert result.stderr == f'fragments: "{folder}": access is denied\n', result
 
 
+def expect_no_plan(path, *options):
+    result, lines = survey(*options, "ship/factory", "ship/vessel")
+    assert (result.returncode, lines) == (2, []), result
+    assert path in result.stderr and "access is denied" in result.stderr, result
+
+
 def can_be_denied():
     if IS_ROOT and not shutil.which("setpriv"):
         return False
@@ -104,6 +110,16 @@ with mode("ship/vessel/30-imu.txt", 0):
     expect_certain(f"ship/vessel/30-imu.txt doesn't end in .conf; it's also {DENIED}", GNSS_RENAME)
 with mode("ship/factory/10-gnss.conf", 0):
     expect_certain(NO_RENAME, IMU_RENAME)
+
+# A plan is refused if the loader would open one of them at any point, or if a path is out of reach.
+for path in ["ship/factory/20-model.conf", "ship/factory/10-gnss.conf"]:
+    with mode(path, 0):
+        expect_no_plan(path, "--plan")
+        expect_no_plan(path, "--retire", "ship/vessel/10-gnss.conf")
+with mode("ship/vessel/30-imu.txt", 0):
+    expect_no_plan("ship/vessel/30-imu.txt", "--fix", "ship/vessel/30-imu.txt")
+with mode("private", 0):
+    expect_no_plan("private/inner/a.conf", "--fix", "private/inner/a.conf")
 
 # This folder can be listed, but not entered.
 with mode("ship/vessel", 0o400):

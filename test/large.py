@@ -10,8 +10,8 @@ def write(path, lines):
         file.writelines(line + "\n" for line in lines)
 
 
-def survey(*folders):
-    run = subprocess.run([os.environ["PROGRAM"], *folders], capture_output=True, text=True)
+def survey(*arguments):
+    run = subprocess.run([os.environ["PROGRAM"], *arguments], capture_output=True, text=True)
     assert run.returncode == 1, run.stderr
     return run.stdout
 
@@ -22,9 +22,14 @@ for unit in range(1000):
 report = survey("factory", "vessel")
 assert report.count("overridden by") == 1000
 assert report.count("mv -i") == report.count("changes from 1 to 2") == 1000
+report = survey("--plan", "factory", "vessel")
+assert report.count("mv -i") == report.count("changes from 1 to 2") == 1000
+report = survey(*(f"--retire=factory/50-unit{unit}.conf" for unit in range(1000)), "factory")
+assert report.count("mv -i") == 1000 and report.count("is no longer set") == 10_000
 
 write("huge/all.txt", [f"key{key} = 1" for key in range(300_000)] + ["long = " + "x" * 10_000_000])
 assert survey("huge").count(" is set to ") == 300_001
+assert survey("--fix", "huge/all.txt", "huge").count(" is set to ") == 300_001
 
 write("twice/all.conf", [f"key{key} = {value}" for value in (1, 2) for key in range(300_000)])
 write("twice/log.conf", [f"time = {tick}" for tick in range(1_000_000)])

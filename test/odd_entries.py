@@ -35,6 +35,12 @@ def check_names():
         report = survey("--ending=", "--dotfiles", folder)
         assert all(f"\n  key{number} = 1  (" in report for number in range(len(names))), folder
 
+    # Every name can be given to --fix, and the plan's commands then make it load.
+    report = survey(*(b"--fix=links/" + name for name in names), "links")
+    commands = [line for line in report.splitlines() if line.startswith("  mv -i -- ")]
+    subprocess.run(["bash", "-e"], input="\n".join(commands), text=True, check=True)
+    assert survey("links").count("  in effect\n") == len(names)
+
 
 FAR = "f" * 250
 PLACES = ["vessel", "near", FAR]
@@ -86,6 +92,27 @@ def check_chain(rng):
     assert "mv -i -- vessel/fix.txt" not in survey("vessel")
 
 
+def check_retiring_folder(rng):
+    """A folder is retired just if the kernel doesn't need its name to follow a link."""
+    for folder in [*PLACES, "near/inner", "vessel/d.conf"]:
+        os.mkdir(folder)
+    os.symlink(rng.choice(["near/inner", "near/inner", "vessel/d.conf"]), "jump")
+    hops = [f"{rng.choice(PLACES)}/hop{number}" for number in range(rng.randrange(6))]
+    chain = ["vessel/z.conf", *hops, rng.choice([*PLACES, "vessel/d.conf"]) + "/end"]
+    for link, target in zip(chain, chain[1:]):
+        os.symlink(spell(target, rng), link)
+    write(chain[-1], "x = 1\n")
+
+    command = [os.environ["PROGRAM"], "--retire", "vessel/d.conf", "vessel"]
+    run = subprocess.run(command, capture_output=True, text=True)
+    assert os.path.isfile("vessel/z.conf")
+    os.rename("vessel/d.conf", "vessel/d.conf.off")
+    if os.path.isfile("vessel/z.conf"):
+        assert run.returncode == 1 and "mv -i -- vessel/d.conf vessel/d.conf.off" in run.stdout, run
+    else:
+        assert run.returncode == 2 and "goes through it" in run.stderr, run
+
+
 def check_too_deep():
     """A chain through a folder that no path can name isn't taken to end there."""
     os.mkdir("vessel")
@@ -106,11 +133,13 @@ def check_too_deep():
 top = os.getcwd()
 check_names()
 check_too_deep()
-for seed in range(500):
-    os.mkdir(f"{top}/{seed}")
-    os.chdir(f"{top}/{seed}")
+runs = [(check_chain, seed) for seed in range(500)]
+runs += [(check_retiring_folder, seed) for seed in range(200)]
+for check, seed in runs:
+    os.mkdir(f"{top}/{check.__name__}-{seed}")
+    os.chdir(f"{top}/{check.__name__}-{seed}")
     try:
-        check_chain(random.Random(seed))
+        check(random.Random(seed))
     except Exception:
         print(f"The links of seed {seed} gave a wrong report.")
         raise
