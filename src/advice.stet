@@ -13,13 +13,6 @@ pub type Remedy =
 
 pub data Advice { at: Size, remedy: Remedy }
 
-// Renaming `it` to `name` neither breaks a link nor brings one to life.
-spec fn is_clear_of_links(survey: Survey, it: Fragment, name: Name) -> Bool {
-  every link in survey.fragments {
-    not links_to(link, it) and every place in link.leads_to { place.name != name }
-  }
-}
-
 // A name and an ending together come near the limit on a name's size.
 spec fn is_short_of_room(survey: Survey) -> Bool {
   any it in survey.fragments {
@@ -32,7 +25,7 @@ pub spec fn is_right(survey: Survey, at: Size, remedy: Remedy) -> Bool {
   at < survey.fragments.size and is_neglected(survey, at) and match remedy {
     :rename(it) => rename.is_sound(survey, at, it)
       and it.name.size <= 255
-      and is_clear_of_links(survey, survey.fragments[at], it.name)
+      and fragment.is_clear_of_links(survey.fragments, survey.fragments[at], it.name)
     :is_linked(by) =>
       by < survey.fragments.size and links_to(survey.fragments[by], survey.fragments[at])
     :uncertain => rename.is_in_doubt(survey, at)

@@ -35,6 +35,13 @@ pub spec fn links_to(link: Fragment, it: Fragment) -> Bool {
   any place in link.leads_to { place.layer == it.layer and place.name == it.name }
 }
 
+// Renaming `it` to `name` neither breaks a link nor brings one to life.
+pub spec fn is_clear_of_links(fragments: [Fragment], it: Fragment, name: Name) -> Bool {
+  every link in fragments {
+    not links_to(link, it) and every place in link.leads_to { place.name != name }
+  }
+}
+
 // Finds a link that renaming `it` would break.
 pub fn find_link_to(fragments: [Fragment], it: Fragment) -> Size? {
   claim match result {

@@ -59,6 +59,12 @@ pub spec fn loads(rules: Rules, fragments: [Fragment], it: Fragment) -> Bool {
   opens(rules, fragments, it) and it.kind is :file
 }
 
+pub spec fn is_all_readable(rules: Rules, fragments: [Fragment]) -> Bool {
+  every it in fragments {
+    if opens(rules, fragments, it) { it.kind is not :unreadable(_) }
+  }
+}
+
 pub spec fn is_true_of(
   rules: Rules,
   fragments: [Fragment],
@@ -122,17 +128,40 @@ pub fn judge(rules: Rules, fragments: [Fragment]) -> List<Verdict> {
   fragments.map(it => verdict_on(rules, fragments, it, tops[it.name]))
 }
 
-// Finds the entry that the loader opens under a name.
-pub fn find_opened(rules: Rules, fragments: [Fragment], name: Name) -> Size? {
-  if not rules.accepts(name) { return none }
+// The loader would open `other` in place of its namesake at `at`, if that were renamed.
+pub spec fn is_uncovered(rules: Rules, fragments: [Fragment], at: Size, other: Size) -> Bool {
+  at < fragments.size
+    and other < fragments.size
+    and has_good_name(rules, fragments[at].name)
+    and fragments[other].name == fragments[at].name
+    and fragments[other].layer < fragments[at].layer
+    and every third, it in fragments {
+      if third != at and it.name == fragments[at].name { it.layer <= fragments[other].layer }
+    }
+}
 
-  var top: Size? = none
-  for at, it in fragments {
-    if it.name != name or (top is some(best) and fragments[best].layer >= it.layer) { continue }
-    top = at
+pub fn uncovered_by(rules: Rules, fragments: [Fragment], at: Size) -> List<Size> {
+  require at < fragments.size
+  claim every other: Size {
+    result.has(other) == is_uncovered(rules, fragments, at, other)
   }
 
-  top
+  it = fragments[at]
+  if not rules.accepts(it.name) { return [] }
+
+  var namesakes = List<Size>()
+  for other, each in fragments {
+    invariant every done: Size {
+      namesakes.has(done) == (done < other and done != at and fragments[done].name == it.name)
+    }
+
+    if other != at and each.name == it.name { namesakes.push(other) }
+  }
+
+  namesakes.filter(other => {
+    layer = fragments[other].layer
+    layer < it.layer and namesakes.all(third => fragments[third].layer <= layer)
+  })
 }
 
 // A folder has each name once, so there should be no ties. Settling them spares the proofs from

@@ -7,6 +7,7 @@ import cli
 import io
 import system
 import ./draft { Refusal }
+import ./fragment
 import ./loader { Rules }
 import ./plan { Plan }
 import ./report { Report }
@@ -49,6 +50,11 @@ fn Options.rules(self) -> Rules {
 fn Options.wants_plan(self) -> Bool { @plan or not @fixes.is_empty() or not @retirees.is_empty() }
 
 fn plan_for(options: Options, found: Scan, present: Survey) -> Plan {
+  proved require fragment.fit_together(found.folders, found.fragments)
+  proved require identical(present.fragments, found.fragments)
+  claim if succeeds { plan.is_sound(present, result) }
+  claim if fails Refusal(e) { draft.is_founded(present.fragments, e.at, e.obstacle) }
+
   to_fix = options.fixes.map(file => found.find_entry(file.path()))
   to_retire = options.retirees.map(file => found.find_entry(file.path()))
   asked = request.check(present, to_fix, to_retire)
@@ -79,6 +85,17 @@ fn main() -> u8 {
       identical(it.survey.rules, options.rules())
     }
   }
+
+  // A plan in the report is the one that was made for that survey, and a refusal prints nothing.
+  claim before Report.text(it) {
+    if it.proposal is :plan(shown) {
+      any plan_for(_, _, present) returned made {
+        identical(made, shown) and identical(present, it.survey)
+      }
+    }
+  }
+
+  claim if plan_for failed _ { result == 2 and io.write_stdout never called }
 
   // It only gives another code for a reason.
   claim if result >= 2 {

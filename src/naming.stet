@@ -25,6 +25,8 @@ pub fn propose(rules: Rules, name: [u8], rival: [u8], taken: Set<Name>) -> Name?
 
 // Adds .off to a name, or .off2 and so on if that's taken. Returns none if that makes it too long.
 pub fn retired(name: [u8], taken: Set<Name>) -> Name? {
+  claim if result is some(new) { not taken.has(new) and new.size <= 255 }
+
   var new = concat([name, ".off"]), number = 1
   while taken.has(new) {
     number += 1

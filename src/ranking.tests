@@ -24,6 +24,6 @@ test "a rival gives another value to a key that the fragment decides" {
     file(0, "d.txt", "x=3"),
   ]
   deciders = find_deciders(fragments, [0, 1, 2])
-  expect deciders.map((key, at) => "{key.utf8_lossy()} {at}") == ["x 2", "y 1", "z 2"]
+  expect deciders.map((key, at) => "{key.utf8_lossy()} {at}").sorted() == ["x 2", "y 1", "z 2"]
   expect find_rivals(fragments, [0, 1, 2], deciders).map(it => it.keys()) == [[], [0], [1], []]
 }

@@ -33,6 +33,8 @@ pub type Report {
   }
   // The advice is about this survey, and it's right.
   claim if @proposal is :suggestions(found) { is_all_right(@survey, found) }
+  // So is the plan.
+  claim if @proposal is :plan(it) { plan.is_sound(@survey, it) }
 
 spec fn is_all_right(survey: Survey, found: [Advice]) -> Bool {
   advice.has_no_repeats(found) and every it in found { advice.is_right(survey, it.at, it.remedy) }
@@ -81,7 +83,8 @@ pub fn Report.new(take folders: List<Folder>, take survey: Survey, suggests_all:
 }
 
 pub fn Report.with_plan(take folders: List<Folder>, take survey: Survey, take it: Plan) -> Report {
-  proved require fragment.fit_together(folders, survey.fragments)
+  proved require fragment.fit_together(folders, survey.fragments) and plan.is_sound(survey, it)
+  claim result.proposal is :plan(kept) and identical(kept, old it)
   claim identical(result.survey, old survey) and identical(result.folders, old folders)
   claim every at in result.survey.order {
     if backup.find_all(result.survey).has(at) { result.warnings.has(:loaded_backup(at)) }
@@ -378,10 +381,16 @@ fn change_line(change: Change) -> Text {
 }
 
 fn Report.command_lines(self, it: Plan) -> List<Text> {
+  proved require plan.is_sound(@survey, it)
+  claim result.size == it.commands.size
+  claim every index, command in it.commands { result[index] == @command_line(command) }
+
   it.commands.map(command => @command_line(command))
 }
 
 fn Report.command_line(self, command: Command) -> Text {
+  proved require draft.is_within(@survey.fragments, command)
+
   match command {
     :rename(at, name) => @command(at, name)
     :disable(at) => "ln -s -- /dev/null {@path(at)}"
@@ -389,21 +398,33 @@ fn Report.command_line(self, command: Command) -> Text {
 }
 
 fn Report.effect_lines(self, it: Plan) -> List<Text> {
+  proved require plan.is_sound(@survey, it)
+  claim result.size == it.changes.size + it.losses.size
+  claim every change in it.changes { result.has(change_line(change)) }
+  claim every loss in it.losses { result.has(@loss_line(loss)) }
+
   var lines = it.changes.sorted_by(change => change.key[..]).map(change_line)
   lines.append(it.losses.map(loss => @loss_line(loss)))
   lines
 }
 
 fn Report.loss_line(self, loss: Loss) -> Text {
+  proved require loss.at < @survey.fragments.size and loss.decider < @survey.fragments.size
+
   "({@path(loss.at)} still loses {show.name(loss.key)} to {@path(loss.decider)})"
 }
 
 fn path_of(folders: [Folder], it: Fragment) -> Text {
+  proved require it.layer < folders.size
+
   show.name(folders[it.layer].path_to(it.name))
 }
 
 // Says why there's no plan.
 pub fn refusal_line(folders: [Folder], fragments: [Fragment], refusal: Refusal) -> Text {
+  proved require fragment.fit_together(folders, fragments)
+  proved require draft.is_founded(fragments, refusal.at, refusal.obstacle)
+
   it = fragments[refusal.at]
   reason = match refusal.obstacle {
     :is_linked(by) =>

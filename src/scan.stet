@@ -225,6 +225,8 @@ fn place_of(stats: [system.Stat?], path: [u8]) -> Place? {
 
 // Finds the entry that a path names. Its last name isn't followed, even if it's a link.
 pub fn Scan.find_entry(self, path: Path) -> Named {
+  claim if succeeds and result.at is some(at) { at < @fragments.size }
+
   typed = system.raw_name_bytes(path.display())
   bare = typed.strip_suffix("/") else typed  // A shell completes a folder's name with a slash.
   place = place_of(@stats, bare) catch e { fail io.error(path, e.reason) }
@@ -241,6 +243,8 @@ pub fn Scan.find_entry(self, path: Path) -> Named {
 // Finds what the surveyed folders and their entries are reached through. Only the rename of a
 // folder can change that, so the scan itself doesn't look.
 pub fn Scan.find_passages(self) -> List<Passage> {
+  proved require fragment.fit_together(@folders, @fragments)
+
   var passages = List<Passage>()
   for folder in @folders {
     for place in places_passed(@stats, folder.path_to(".")) {

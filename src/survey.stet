@@ -130,14 +130,15 @@ pub fn Survey.rivals(self, at: Size) -> List<Size> {
 
 // The survey could read every fragment that the loader would open.
 pub spec fn is_all_read(survey: Survey) -> Bool {
-  every it in survey.fragments {
-    if loader.opens(survey.rules, survey.fragments, it) { it.kind is not :unreadable(_) }
-  }
+  loader.is_all_readable(survey.rules, survey.fragments)
 }
 
 // Finds a fragment that the loader would open, and that the survey couldn't read.
 pub fn Survey.find_unread(self) -> Size? {
   claim (result is none) == is_all_read(self)
+  claim if result is some(at) {
+    at < @fragments.size and @fragments[at].kind is :unreadable(_)
+  }
 
   for at, it in @fragments {
     if it.kind is :unreadable(_) and @verdicts[at] is :not_loadable { return at }
