@@ -170,7 +170,6 @@ fn retire(edit steps: Draft, retirees: [Size], passages: [Passage]) {
   claim if succeeds { has_retired(steps, retirees) }
 
   for index, at in retirees {
-    invariant identical(steps.rules, old steps.rules) and identical(steps.start, old steps.start)
     invariant has_retired(steps, retirees[..index])
 
     it = steps.fragments[at]
@@ -259,12 +258,9 @@ fn put_in_order(
   // A fragment's rivals rank below it, so by its turn they have their final names. No rename here
   // changes whether another fragment loads.
   for index, at in ranked {
-    invariant identical(steps.rules, old steps.rules) and identical(steps.start, old steps.start)
-    invariant (old steps.commands).is_prefix_of(steps.commands)
     invariant are_ready(steps, ranked[index..])
     invariant load_just(steps, retired, ranked[..index])
     invariant sort_last(steps.fragments, ranked[..index], rivals)
-    invariant keep_names(old steps, steps, unnamed_backups)
     invariant if needs_nothing { identical(steps, old steps) }
 
     it = steps.fragments[at]

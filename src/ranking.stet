@@ -120,7 +120,6 @@ pub fn find_rivals(
 
   var rivals = List.filled(fragments.size, Set<Size>())
   for index, at in ranked {
-    invariant rivals.size == fragments.size
     invariant every decider, found in rivals {
       every rival: Size {
         found.has(rival)
@@ -131,7 +130,6 @@ pub fn find_rivals(
     spec before = rivals
     lost = lost_keys(fragments, deciders, at)
     for count, key in lost {
-      invariant rivals.size == fragments.size
       invariant every decider, found in rivals {
         every rival: Size {
           found.has(rival)

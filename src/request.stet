@@ -45,11 +45,7 @@ pub fn check(survey: Survey, to_fix: [Named], to_retire: [Named]) -> Request {
   claim if to_fix.is_empty() and to_retire.is_empty() { succeeds }
 
   var request = Request {}, seen = Set<Size>()
-  for index, it in to_fix {
-    invariant is_valid(survey, request) and request.retirees.is_empty()
-    invariant name_just(to_fix[..index], request.fixes)
-    invariant every done in request.fixes { seen.has(done) }
-
+  for it in to_fix {
     at = first_mention(it, edit seen)
     kind = survey.fragments[at].kind
     if kind is not :file { fail BadPath { path: it.path, problem: :not_a_file(kind) } }
@@ -57,7 +53,6 @@ pub fn check(survey: Survey, to_fix: [Named], to_retire: [Named]) -> Request {
   }
 
   for index, it in to_retire {
-    invariant is_valid(survey, request)
     invariant name_just(to_fix, request.fixes) and name_just(to_retire[..index], request.retirees)
     invariant every done in request.fixes { seen.has(done) }
     invariant every done in request.retirees { seen.has(done) }
