@@ -1,7 +1,7 @@
 #!/usr/bin/env python3
 """Surveys random folders on the real disk, and compares each report with a plain loader.
 
-Each suggested rename and each plan is run in a shell, to see that it does just what the report said.
+Each suggested rename and each plan is run in a shell, to see that it does what the report said.
 """
 import itertools
 import os
@@ -398,7 +398,7 @@ def new_names(rules, name, rival):
 
 
 class Planner:
-    """Plans by the ticket's words. It makes each change on the disk, and then loads it all again."""
+    """Plans by the ticket's words. It makes each change on the disk, and loads it all again."""
 
     def __init__(self, before, fixes, retirees):
         self.before, self.rules, self.commands = before, before.rules, []
