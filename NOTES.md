@@ -1,7 +1,9 @@
 # Notes
 
 ## Open questions about the spec
-None.
+- Should `--key` also leave out the changes to other settings, under a suggested rename and in "What
+  the plan changes"? Its ticket says that lines about other settings are left out, but a command would
+  then change a setting unlisted, against SPEC.md and rules 5 and 10. So every change is still listed.
 
 ## Rules that must always hold
 1. Every fragment is reported once, as loaded or with the true reason that it's skipped.
@@ -18,6 +20,8 @@ None.
 10. Run in order, a plan's commands overwrite nothing, and change exactly the settings listed.
 11. After a plan, just the ranked fragments load, and each key has the value of the one that decides it.
 12. After a plan, a plain `--plan` has no commands.
+13. Every chosen setting that has a final value is shown, with the same value and source as without
+    `--key`. Without `--key`, every setting is chosen.
 
 ## Other rules that a user would notice
 **Folders**
@@ -83,6 +87,14 @@ None.
   link, a folder or another link to /dev/null. It doesn't excuse an unreadable namesake, which the
   loader could open between the two commands.
 - A refusal gives only the first reason that's found.
+
+**Chosen settings**
+- A KEY is compared byte by byte with a setting's whole name, heading included. Nothing is trimmed
+  from it, so `--key gnss.` doesn't choose `gnss.mask`.
+- Suggestions are worked out for all settings, and then some are left out. One that's left out still
+  holds its new name, and its fragment still gets the warnings about its text.
+- A fragment whose chosen values are all final gets no suggestion, even if its rename would change a
+  chosen setting by letting a namesake load.
 
 **Output**
 - Paths and keys are spelled as bash reads them, with every byte beyond ASCII escaped. A value is
