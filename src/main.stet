@@ -6,6 +6,7 @@ must only panic explicitly
 import cli
 import io
 import system
+import ./choice { Choice }
 import ./draft { Refusal }
 import ./fragment
 import ./loader { Rules }
@@ -20,6 +21,7 @@ data Options {
   folders: Folders,          // the loader's folders, lowest priority first
   endings: List<Ending>,     // an ending that the loader accepts, in place of .conf
   dotfiles: Bool,            // the loader accepts names that start with a dot
+  keys: List<KeyText>,       // show only this setting, and those that start with it and a dot
   all: Bool,                 // also suggest renames for what doesn't look like a fix
   plan: Bool,                // give one list of commands that puts all the fixes in order
   fixes: List<cli.File>,     // plan to make this file load, and outrank the rest of its folder
@@ -31,12 +33,14 @@ data Options {
 Options is cli.Cli {
   folders as "FOLDER",
   endings as "-e --ending TEXT",
+  keys as "--key KEY",
   fixes as "--fix PATH",
   retirees as "--retire PATH"
 }
 
 type Folders = List<cli.File> where it.size > 0
 type Ending = Text where not it.contains("/"), "can't contain a slash"
+type KeyText = Text where not it.is_empty(), "can't be empty"
 
 const exit_needs_attention: u8 = 1
 const exit_trouble: u8 = 2
@@ -45,6 +49,10 @@ fn Options.rules(self) -> Rules {
   var endings = @endings.map(ending => system.raw_name_bytes(ending))
   if endings.is_empty() { endings.push(copy ".conf".bytes) }
   Rules { endings, loads_dotfiles: @dotfiles }
+}
+
+fn Options.choice(self) -> Choice {
+  Choice { keys: @keys.map(key => system.raw_name_bytes(key)) }
 }
 
 fn Options.wants_plan(self) -> Bool { @plan or not @fixes.is_empty() or not @retirees.is_empty() }
@@ -70,7 +78,7 @@ fn main() -> u8 {
   // scanned, and that it could read all that the loader would open.
   claim if result < 2 {
     cli.read<Options> failed _ or any scan.read_folders(_) returned found {
-      any Report.text(it) returned text {
+      any Report.text(it, _) returned text {
         io.printed() == text.bytes
           and identical(it.survey.fragments, found.fragments)
           and survey.is_all_read(it.survey)
@@ -79,15 +87,15 @@ fn main() -> u8 {
     }
   }
 
-  // That report is by the rules on the command line.
-  claim before Report.text(it) {
+  // That report is by the rules on the command line, and about the settings that it chooses.
+  claim before Report.text(it, asked) {
     any cli.read<Options>(_, _, _, _, _) returned options {
-      identical(it.survey.rules, options.rules())
+      identical(it.survey.rules, options.rules()) and identical(asked, options.choice())
     }
   }
 
   // A plan in the report is the one that was made for that survey, and a refusal prints nothing.
-  claim before Report.text(it) {
+  claim before Report.text(it, _) {
     if it.proposal is :plan(shown) {
       any plan_for(_, _, present) returned made {
         identical(made, shown) and identical(present, it.survey)
@@ -106,7 +114,7 @@ fn main() -> u8 {
       or (any scan.read_folders(_) returned found {
         every folder in found.folders { folder.presence is :missing }
       })
-      or any Report.text(it) returned _ { not survey.is_all_read(it.survey) }
+      or any Report.text(it, _) returned _ { not survey.is_all_read(it.survey) }
   }
 
   options = cli.read<Options>("fragments") catch e { return cli.report(e) }
@@ -135,7 +143,8 @@ fn main() -> u8 {
     Report(found.folders, present, options.all)
   }
 
-  io.write_stdout(it.text()) catch e {
+  chosen = options.choice()
+  io.write_stdout(it.text(chosen)) catch e {
     return io.report(exit_trouble, "fragments: the report is incomplete: {e}")
   }
 

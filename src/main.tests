@@ -878,3 +878,35 @@ test "a retired folder brings no link and no missing folder to life" with scenar
       == ["mv -i -- etc/a.conf etc/a.conf.off3"]
   })
 }
+
+test "settings are shown in the usual order, and once, however they're chosen" with scenarios {
+  files = [
+    ("factory/20-a.conf", "log.level = info\nimu.rate = 1\n[gnss]\nmask = 5\n"),
+    ("vessel/50-b.conf", "gnss.mask = 15\nimu.rate = 2\n"),
+  ]
+  with_files(files, () => {
+    expect section("Final", "--key log --key gnss.mask --key gnss --key log factory vessel") == [
+      "gnss.mask = 15  (vessel/50-b.conf:1)",
+      "    overrides 5  (factory/20-a.conf:4)",
+      "log.level = info  (factory/20-a.conf:1)",
+    ]
+    expect section("Final", "--key gyro factory vessel") == ["(none)"]
+    expect run_command("--key gyro factory vessel").exit_code == 0
+  })
+}
+
+test "an unreadable fragment makes the settings uncertain, whichever are chosen" with scenarios {
+  with_files([("etc/a.conf", "x=1"), ("etc/b.conf", "y=2")], () => {
+    file_details.chmod("etc/b.conf", 0)
+    result = run_command("--key {each("x", "y", "z")} etc")
+    expect result.exit_code == 2 and result.stdout.contains("Final settings (UNCERTAIN")
+  })
+}
+
+test "an empty key is a wrong command line" with scenarios {
+  with_files([("etc/a.conf", "x=1")], () => {
+    result = run_command("{each("--key ''", "--key=", "--key x --key=")} etc")
+    expect result.exit_code == 2 and result.stdout == ""
+    expect result.stderr.contains("--key") and result.stderr.contains("can't be empty")
+  })
+}

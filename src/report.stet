@@ -2,6 +2,7 @@
 import unicode
 import ./advice { Advice }
 import ./backup
+import ./choice { Choice, is_chosen }
 import ./document { Key }
 import ./draft { Command, Refusal }
 import ./fragment { Folder, Fragment, Kind }
@@ -101,12 +102,13 @@ pub fn Report.with_plan(take folders: List<Folder>, take survey: Survey, take it
 
 pub fn Report.needs_attention(self) -> Bool { not @warnings.is_empty() or not @proposal.is_empty() }
 
-pub fn Report.text(self) -> Text {
+// The choice only leaves out lines, since the report was worked out for every setting.
+pub fn Report.text(self, chosen: Choice) -> Text {
   [
     section("Folders, lowest priority first", @folder_lines()),
     section("Loaded, in order", columns(@loaded_rows(), [:right])),
     section("Skipped", columns(@skipped_rows())),
-    section(@settings_title(), @setting_lines()),
+    section(@settings_title(), @setting_lines(chosen)),
     section("Warnings", @warning_lines()),
     @proposal_text(),
   ].join("\n")
@@ -258,11 +260,13 @@ fn Report.overridden(self) -> Map<Key, List<Size>> {
   overridden
 }
 
-fn Report.setting_lines(self) -> List<Text> {
-  claim every key, _ in @survey.finals { result.has(@final_line(key)) }
+fn Report.setting_lines(self, chosen: Choice) -> List<Text> {
+  claim every key, _ in @survey.finals {
+    if is_chosen(chosen, key) { result.has(@final_line(key)) }
+  }
 
   overridden = @overridden()
-  keys = @survey.finals.keys().sorted()
+  keys = @survey.finals.keys().into_filtered(key => chosen.has(key)).sorted()
   var lines = List<Text>()
   for index, key in keys {
     invariant every done in keys[..index] { lines.has(@final_line(done)) }
