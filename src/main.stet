@@ -78,11 +78,11 @@ fn main() -> u8 {
   // scanned, and that it could read all that the loader would open.
   claim if result < 2 {
     cli.read<Options> failed _ or any scan.read_folders(_) returned found {
-      any Report.text(it, _) returned text {
+      any Report.text(it, asked) returned text {
         io.printed() == text.bytes
           and identical(it.survey.fragments, found.fragments)
           and survey.is_all_read(it.survey)
-          and (result == 0) == not it.needs_attention()
+          and (result == 0) == not it.needs_attention(asked)
       }
     }
   }
@@ -152,5 +152,5 @@ fn main() -> u8 {
     return io.report(exit_trouble, "fragments: a fragment couldn't be read")
   }
 
-  if it.needs_attention() { exit_needs_attention } else { 0 }
+  if it.needs_attention(chosen) { exit_needs_attention } else { 0 }
 }

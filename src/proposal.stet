@@ -21,10 +21,3 @@ pub fn Proposal.to_load(self) -> Set<Size> {
     :plan(it) => Set.of(it.ranked)
   }
 }
-
-pub fn Proposal.is_empty(self) -> Bool {
-  match self {
-    :suggestions(advice) => advice.is_empty()
-    :plan(it) => it.commands.is_empty() and it.losses.is_empty()
-  }
-}

@@ -2,7 +2,7 @@
 import unicode
 import ./advice { Advice }
 import ./backup
-import ./choice { Choice, is_chosen }
+import ./choice { Choice, has_unmet_value, is_chosen }
 import ./document { Key }
 import ./draft { Command, Refusal }
 import ./fragment { Folder, Fragment, Kind }
@@ -100,7 +100,12 @@ pub fn Report.with_plan(take folders: List<Folder>, take survey: Survey, take it
   }
 }
 
-pub fn Report.needs_attention(self) -> Bool { not @warnings.is_empty() or not @proposal.is_empty() }
+pub fn Report.needs_attention(self, chosen: Choice) -> Bool {
+  not @warnings.is_empty() or match @proposal {
+    :suggestions(found) => found.any(it => chosen.is_unmet_in(@survey, it.at))
+    :plan(it) => not it.commands.is_empty() or not it.losses.is_empty()
+  }
+}
 
 // The choice only leaves out lines, since the report was worked out for every setting.
 pub fn Report.text(self, chosen: Choice) -> Text {
@@ -110,14 +115,14 @@ pub fn Report.text(self, chosen: Choice) -> Text {
     section("Skipped", columns(@skipped_rows())),
     section(@settings_title(), @setting_lines(chosen)),
     section("Warnings", @warning_lines()),
-    @proposal_text(),
+    @proposal_text(chosen),
   ].join("\n")
 }
 
-fn Report.proposal_text(self) -> Text {
+fn Report.proposal_text(self, chosen: Choice) -> Text {
   match @proposal {
     :suggestions(found) =>
-      section("Suggested renames, each taken by itself", @suggestion_lines(found))
+      section("Suggested renames, each taken by itself", @suggestion_lines(found, chosen))
     :plan(it) => [
       section("Plan, to run in this order", @command_lines(it)),
       section("What the plan changes", @effect_lines(it)),
@@ -316,17 +321,21 @@ fn Report.warning_line(self, warning: Warning) -> Text {
   }
 }
 
-fn Report.suggestion_lines(self, found: [Advice]) -> List<Text> {
+fn Report.suggestion_lines(self, found: [Advice], chosen: Choice) -> List<Text> {
   proved require is_all_right(@survey, found)
 
-  // Every rename is shown in full, and so is every reason for having none.
+  // If a chosen value isn't final, its fragment's rename is shown in full, with the changes to
+  // other settings too. So is a reason for having none.
   claim every it in found {
-    every line in @advice_lines(it) { result.has(line) }
+    if has_unmet_value(chosen, @survey, it.at) {
+      every line in @advice_lines(it) { result.has(line) }
+    }
   }
 
-  var lines = found.flat_map(it => @advice_lines(it))
+  shown = found.filter(it => chosen.is_unmet_in(@survey, it.at))
+  var lines = shown.flat_map(it => @advice_lines(it))
   everything = @survey.order + @survey.skipped()
-  left_out = everything.count(at => not @survey.unmet_keys(at).is_empty()) - found.size
+  left_out = everything.count(at => chosen.is_unmet_in(@survey, at)) - shown.size
   if left_out > 0 {
     lines.push("(--all adds {left_out} more, for what doesn't look like a fix)")
   }
