@@ -1099,3 +1099,102 @@ test "a reason for having no rename is shown only for a chosen value" with scena
     expect run_command("--key y etc").exit_code == 0
   })
 }
+
+test "a loss of another setting isn't shown, and leaves the exit code 0" with scenarios {
+  files = [
+    ("factory/20-gnss.conf", "[gnss]\nmask = 5\nrate = 1\n"),
+    ("vessel/50-ship.conf", "gnss.mask = 15\ngnss.rate = 5\n"),
+    ("temporary/80-trial.conf", "gnss.rate = 10\n"),
+  ]
+  report = """
+    Folders, lowest priority first
+      factory
+      vessel
+      temporary
+
+    Loaded, in order
+      1  factory/20-gnss.conf     overridden by vessel/50-ship.conf, temporary/80-trial.conf
+      2  vessel/50-ship.conf      partly overridden by temporary/80-trial.conf
+      3  temporary/80-trial.conf  in effect
+
+    Skipped
+      (none)
+
+    Final settings
+      gnss.mask = 15  (vessel/50-ship.conf:1)
+          overrides 5  (factory/20-gnss.conf:2)
+
+    Warnings
+      (none)
+
+    Plan, to run in this order
+      (none)
+
+    What the plan changes
+      (none)
+    """
+  expect_report(
+    files,
+    "--key gnss.mask --fix vessel/50-ship.conf factory vessel temporary",
+    0,
+    report,
+  )
+}
+
+test "a plan tells of losses only for the chosen settings" with scenarios {
+  files = [
+    ("factory/20-gnss.conf", "[gnss]\nmask = 5\nrate = 1\n"),
+    ("vessel/50-ship.conf.txt", "gnss.mask = 15\ngnss.rate = 5\nlog.level = info\n"),
+    ("temporary/80-trial.conf", "gnss.rate = 10\nlog.level = debug\n"),
+  ]
+  report = """
+    Folders, lowest priority first
+      factory
+      vessel
+      temporary
+
+    Loaded, in order
+      1  factory/20-gnss.conf     partly overridden by temporary/80-trial.conf
+      2  temporary/80-trial.conf  in effect
+
+    Skipped
+      vessel/50-ship.conf.txt  doesn't end in .conf
+
+    Final settings
+      gnss.mask = 5  (factory/20-gnss.conf:2)
+      gnss.rate = 10  (temporary/80-trial.conf:1)
+          overrides 1  (factory/20-gnss.conf:3)
+
+    Warnings
+      (none)
+
+    Plan, to run in this order
+      mv -i -- vessel/50-ship.conf.txt vessel/50-ship.conf
+
+    What the plan changes
+      gnss.mask changes from 5 to 15
+      (vessel/50-ship.conf.txt still loses gnss.rate to temporary/80-trial.conf)
+    """
+  expect_report(
+    files,
+    "--key gnss --fix vessel/50-ship.conf.txt factory vessel temporary",
+    1,
+    report,
+  )
+}
+
+test "a plan keeps its commands, changes and refusals, whatever is chosen" with scenarios {
+  with_files([("factory/20-a.conf", "x=1"), ("vessel/10-b.conf", "x=2")], () => {
+    arguments = "--key y --plan factory vessel"
+    expect section("Plan", arguments) == ["mv -i -- vessel/10-b.conf vessel/21-b.conf"]
+    expect section("What", arguments) == ["x changes from 1 to 2"]
+    expect run_command(arguments).exit_code == 1
+
+    write_file("vessel/10-c.old.conf", "x=3")
+    expect_refusal(
+      arguments,
+      "vessel/10-c.old.conf: the plan would rename it, but it looks like a backup. "
+        + "Give it to --fix or --retire",
+    )
+  })
+}

@@ -103,7 +103,7 @@ pub fn Report.with_plan(take folders: List<Folder>, take survey: Survey, take it
 pub fn Report.needs_attention(self, chosen: Choice) -> Bool {
   not @warnings.is_empty() or match @proposal {
     :suggestions(found) => found.any(it => chosen.is_unmet_in(@survey, it.at))
-    :plan(it) => not it.commands.is_empty() or not it.losses.is_empty()
+    :plan(it) => not it.commands.is_empty() or it.losses.any(loss => chosen.has(loss.key))
   }
 }
 
@@ -125,7 +125,7 @@ fn Report.proposal_text(self, chosen: Choice) -> Text {
       section("Suggested renames, each taken by itself", @suggestion_lines(found, chosen))
     :plan(it) => [
       section("Plan, to run in this order", @command_lines(it)),
-      section("What the plan changes", @effect_lines(it)),
+      section("What the plan changes", @effect_lines(it, chosen)),
     ].join("\n")
   }
 }
@@ -410,14 +410,16 @@ fn Report.command_line(self, command: Command) -> Text {
   }
 }
 
-fn Report.effect_lines(self, it: Plan) -> List<Text> {
+fn Report.effect_lines(self, it: Plan, chosen: Choice) -> List<Text> {
   proved require plan.is_sound(@survey, it)
-  claim result.size == it.changes.size + it.losses.size
+  claim result.size == it.changes.size + it.losses.count(loss => is_chosen(chosen, loss.key))
   claim every change in it.changes { result.has(change_line(change)) }
-  claim every loss in it.losses { result.has(@loss_line(loss)) }
+  claim every loss in it.losses {
+    if is_chosen(chosen, loss.key) { result.has(@loss_line(loss)) }
+  }
 
   var lines = it.changes.sorted_by(change => change.key[..]).map(change_line)
-  lines.append(it.losses.map(loss => @loss_line(loss)))
+  lines.append(it.losses.filter(loss => chosen.has(loss.key)).map(loss => @loss_line(loss)))
   lines
 }
 
