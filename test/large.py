@@ -22,6 +22,8 @@ for unit in range(1000):
 report = survey("factory", "vessel")
 assert report.count("overridden by") == 1000
 assert report.count("mv -i") == report.count("changes from 1 to 2") == 1000
+report = survey(*(f"--key=unit{unit}" for unit in range(0, 1000, 2)), "factory", "vessel")
+assert report.count(" = 1  (") == 5000 and report.count("mv -i") == 500
 report = survey("--plan", "factory", "vessel")
 assert report.count("mv -i") == report.count("changes from 1 to 2") == 1000
 report = survey(*(f"--retire=factory/50-unit{unit}.conf" for unit in range(1000)), "factory")
@@ -36,3 +38,5 @@ write("twice/log.conf", [f"time = {tick}" for tick in range(1_000_000)])
 report = survey("twice")
 assert report.count(" replaces that with ") == 300_001
 assert "twice/log.conf:1 sets time to 0, but line 1000000 replaces that with 999999\n" in report
+report = survey(*(f"--key=key{key}" for key in range(100)), "twice")
+assert report.count(" replaces that with ") == 300_001 and report.count(" = 2  (") == 100

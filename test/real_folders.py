@@ -20,6 +20,7 @@ NAMES = [
     b"100-b.old.conf",
 ]
 VALUES = ["0", "1", "2", "a = b # c", '"1"', "", "1\rx = 2"]
+KEYS = ["x", "y", "X", "s", "s.x", "s.s", "s.", "S", "s.x.y", "gyro"]  # These are given to --key.
 
 Rules = namedtuple("Rules", "options endings loads_dotfiles")
 DEFAULT_RULES = Rules([], [b".conf"], False)
@@ -318,6 +319,21 @@ def check_rename(command, notes, before):
     return name
 
 
+def with_notes(lines):
+    """Pairs each line that isn't indented with the indented ones below it."""
+    groups = []
+    for line in lines:
+        if line.startswith(" "):
+            groups[-1][1].append(line.strip())
+        else:
+            groups.append((line, []))
+    return groups
+
+
+def advised_path(line):
+    return unquote(re.match(f"(?:mv -i -- )?{WORD}", line)[1])
+
+
 def check_advice(lines, loader, for_all):
     """Returns whether there was any."""
     neglected = list(filter(loader.unmet, loader.paths))
@@ -326,14 +342,8 @@ def check_advice(lines, loader, for_all):
         hint = f"(--all adds {left_out} more, for what doesn't look like a fix)"
         expect_equal(lines.pop(), hint)
 
-    advice = []
-    for line in lines:
-        if line.startswith(" "):
-            advice[-1][1].append(line.strip())
-        else:
-            advice.append((line, []))
-
-    advised = [unquote(re.match(f"(?:mv -i -- )?{WORD}", line)[1]) for line, _ in advice]
+    advice = with_notes(lines)
+    advised = [advised_path(line) for line, _ in advice]
     expect_equal(sorted(advised), sorted(expected))
 
     names = []
@@ -362,9 +372,41 @@ def check_present(report, loader):
     expect_equal(report["Final"], list(loader.final_lines()))
 
 
+def check_keys(arguments, whole, loader):
+    """Surveys again with --key, and expects the whole report less what the ticket leaves out."""
+    keys = key_rng.choices(KEYS, k=key_rng.randrange(1, 4))
+    exit_code, report = survey([f"--key={key}" for key in keys] + arguments)
+
+    def is_chosen(setting):
+        return any(setting == key or setting.startswith(key + ".") for key in keys)
+
+    expected = dict(whole)
+    report["Final"] = with_notes(report["Final"])
+    expected["Final"] = [it for it in with_notes(whole["Final"]) if is_chosen(it[0].split()[0])]
+    if "Plan" in whole:
+        expected["What"] = [line for line in whole["What"]
+                            if not (loss := re.search(r" still loses (\S+) to ", line))
+                            or is_chosen(loss[1])]
+        needs_attention = whole["Plan"] or any(" still loses " in it for it in expected["What"])
+    else:
+        neglected = [path for path in loader.paths if any(map(is_chosen, loader.unmet(path)))]
+        advice = [it for it in with_notes(whole["Suggested"])
+                  if not it[0].startswith("(--all") and advised_path(it[0]) in neglected]
+        left_out = len(neglected) - len(advice)
+        hint = f"(--all adds {left_out} more, for what doesn't look like a fix)"
+        report["Suggested"] = with_notes(report["Suggested"])
+        expected["Suggested"] = advice + [(hint, [])] * (left_out > 0)
+        needs_attention = advice
+    expect_equal(report, expected)
+    expect_equal(exit_code, 1 if needs_attention or whole["Warnings"] else 0)
+    seen[f"exit {exit_code} with keys"] += 1
+
+
 def check(rules, for_all, folders=FOLDERS):
     loader = Loader(rules)
-    exit_code, report = survey(rules.options + ["--all"] * for_all + folders)
+    arguments = rules.options + ["--all"] * for_all + folders
+    exit_code, report = survey(arguments)
+    check_keys(arguments, report, loader)
     check_present(report, loader)
     has_advice = check_advice(report["Suggested"], loader, for_all)
     commands = [re.match(f"mv -i -- {WORD}", line) for line in report["Suggested"]]
@@ -499,14 +541,17 @@ def check_plan(rules, rng):
         plan = Planner(before, fixes, retirees)
     except Refused as refusal:
         path, reason = refusal.args
-        run = subprocess.run([os.environ["PROGRAM"], *arguments], capture_output=True, text=True)
-        assert (run.returncode, run.stdout) == (2, ""), run
-        named, said = re.fullmatch(f"fragments: {WORD}: (.*)\n", run.stderr).groups()
-        assert unquote(named) in (path, spelling + path) and reason in said, run
+        for keys in [], ["--key", key_rng.choice(KEYS)]:
+            command = [os.environ["PROGRAM"], *keys, *arguments]
+            run = subprocess.run(command, capture_output=True, text=True)
+            assert (run.returncode, run.stdout) == (2, ""), run
+            named, said = re.fullmatch(f"fragments: {WORD}: (.*)\n", run.stderr).groups()
+            assert unquote(named) in (path, spelling + path) and reason in said, run
         refusals[reason] += 1
         return
 
     exit_code, report = survey(arguments)
+    check_keys(arguments, report, before)
     check_present(report, before)
     expect_equal(report["Warnings"], list(before.warning_lines(plan.moved)))
     expect_equal(report["Plan"], plan.commands)
@@ -531,7 +576,7 @@ for folder in FOLDERS:
 
 seen, refusals = Counter(), Counter()
 for seed in range(400):
-    rng = random.Random(seed)
+    rng, key_rng = random.Random(seed), random.Random(f"keys {seed}")
     make_folders(rng)
     try:
         check(DEFAULT_RULES, for_all=True)
@@ -545,3 +590,4 @@ for seed in range(400):
         raise
 assert seen["renames"] > 2000 and all(seen[phrase] >= 10 for phrase in PHRASES), seen
 assert seen["commands"] > 2000 and all(refusals[it] >= 10 for it in REFUSALS), (seen, refusals)
+assert seen["exit 0 with keys"] >= 10 and seen["exit 1 with keys"] >= 10, seen

@@ -60,6 +60,18 @@ ln -s ../outside 'odd/a\..\b.conf'
 expect_exit 0 "$PROGRAM" odd
 expect_text out 'outside = yes'
 
+# A key needn't be UTF-8, and may start with a dash.
+mkdir keys
+printf '\377.a = 1\n\376.a = 2\n-b = 3\n' > keys/a.conf
+expect_exit 0 "$PROGRAM" --key "$(printf '\377')" --key=-b keys
+sed -n '/^Final settings$/,/^$/p' out > finals
+diff - finals << 'END'
+Final settings
+  -b = 3  (keys/a.conf:3)
+  $'\xff.a' = 1  (keys/a.conf:1)
+
+END
+
 # A folder can be spelled in any way.
 for folder in ./vessel vessel/. vessel/../vessel "$PWD/./vessel"; do
   expect_exit 0 "$PROGRAM" "$folder"
