@@ -7,6 +7,7 @@ import cli
 import io
 import system
 import ./choice { Choice }
+import ./document { Key }
 import ./draft { Refusal }
 import ./fragment
 import ./loader { Rules }
@@ -52,6 +53,11 @@ fn Options.rules(self) -> Rules {
 }
 
 fn Options.choice(self) -> Choice {
+  // Without --key, no setting is left out.
+  claim if @keys.is_empty() {
+    every setting: Key { choice.is_chosen(result, setting) }
+  }
+
   Choice { keys: @keys.map(key => system.raw_name_bytes(key)) }
 }
 

@@ -265,20 +265,39 @@ fn Report.overridden(self) -> Map<Key, List<Size>> {
   overridden
 }
 
+fn Report.overrides_line(self, at: Size, key: Key) -> Text {
+  proved require is_unmet(@survey, at, key)
+
+  "    overrides {@assignment(at, key)}"
+}
+
+// The line gives a chosen setting's final value, or a loaded value that it overrides.
+spec fn is_about_chosen(report: Report, chosen: Choice, line: Text) -> Bool {
+  any key, _ in report.survey.finals {
+    is_chosen(chosen, key)
+      and (line == report.final_line(key) or any at in report.survey.order {
+        is_unmet(report.survey, at, key) and line == report.overrides_line(at, key)
+      })
+  }
+}
+
 fn Report.setting_lines(self, chosen: Choice) -> List<Text> {
   claim every key, _ in @survey.finals {
     if is_chosen(chosen, key) { result.has(@final_line(key)) }
   }
+
+  claim every line in result { is_about_chosen(self, chosen, line) }
 
   overridden = @overridden()
   keys = @survey.finals.keys().into_filtered(key => chosen.has(key)).sorted()
   var lines = List<Text>()
   for index, key in keys {
     invariant every done in keys[..index] { lines.has(@final_line(done)) }
+    invariant every line in lines { is_about_chosen(self, chosen, line) }
 
     lines.push(@final_line(key))
     losers = overridden.get(key) else continue
-    lines.append(losers.map(at => "    overrides {@assignment(at, key)}"))
+    lines.append(losers.map(at => @overrides_line(at, key)))
   }
 
   lines
@@ -333,7 +352,15 @@ fn Report.suggestion_lines(self, found: [Advice], chosen: Choice) -> List<Text> 
   }
 
   shown = found.filter(it => chosen.is_unmet_in(@survey, it.at))
+  prove every it in found {
+    if has_unmet_value(chosen, @survey, it.at) { shown.has(it) }
+  }
+
   var lines = shown.flat_map(it => @advice_lines(it))
+  prove every it in shown {
+    every line in @advice_lines(it) { lines.has(line) }
+  }
+
   everything = @survey.order + @survey.skipped()
   left_out = everything.count(at => chosen.is_unmet_in(@survey, at)) - shown.size
   if left_out > 0 {
