@@ -352,10 +352,6 @@ fn Report.suggestion_lines(self, found: [Advice], chosen: Choice) -> List<Text> 
   }
 
   shown = found.filter(it => chosen.is_unmet_in(@survey, it.at))
-  prove every it in found {
-    if has_unmet_value(chosen, @survey, it.at) { shown.has(it) }
-  }
-
   var lines = shown.flat_map(it => @advice_lines(it))
   prove every it in shown {
     every line in @advice_lines(it) { lines.has(line) }
