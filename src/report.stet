@@ -351,14 +351,15 @@ fn Report.suggestion_lines(self, found: [Advice], chosen: Choice) -> List<Text> 
     }
   }
 
-  shown = found.filter(it => chosen.is_unmet_in(@survey, it.at))
-  var lines = shown.flat_map(it => @advice_lines(it))
-  prove every it in shown {
-    every line in @advice_lines(it) { lines.has(line) }
+  var lines = List<Text>(), shown = 0
+  for it in found {
+    if not chosen.is_unmet_in(@survey, it.at) { continue }
+    lines.append(@advice_lines(it))
+    shown += 1
   }
 
   everything = @survey.order + @survey.skipped()
-  left_out = everything.count(at => chosen.is_unmet_in(@survey, at)) - shown.size
+  left_out = everything.count(at => chosen.is_unmet_in(@survey, at)) - shown
   if left_out > 0 {
     lines.push("(--all adds {left_out} more, for what doesn't look like a fix)")
   }
