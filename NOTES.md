@@ -80,7 +80,7 @@
 - A name is taken if it's used in any folder, pointed to by a link there, or given earlier in the
   plan. That goes for retiring too, so two namesakes become `.off` and `.off2`.
 - Rank goes by the present names, and so does what looks like a backup.
-- A link that's retired still depends on what it leads to, and a loop depends on itself.
+- A link that loops depends on itself.
 - A folder isn't retired if the way from a link, or to a surveyed folder, goes through it. Nor does
   it get a name that such a way goes through.
 - `ln -s` follows only a rename that would let a namesake load, so not one that uncovers a broken
