@@ -21,7 +21,20 @@ const byte_order_mark: [u8] = [0xef, 0xbb, 0xbf]
 
 type Line = nothing | heading([u8]) | setting(key: [u8], value: [u8]) | bad
 
+spec fn open_brackets(text: [u8]) -> Int { text.count_of('[') - text.count_of(']') }
+
+// The line starts with a bracket, which stays open until its last byte closes it.
+spec fn is_bracketed(line: [u8]) -> Bool {
+  line.starts_with("[")
+    and open_brackets(line) == 0
+    and every end in 1..line.size { open_brackets(line[..end]) > 0 }
+}
+
 fn parse_line(raw: [u8]) -> Line {
+  // Nothing else passes for a heading, and what only starts like one is never passed over quietly.
+  claim (result is :heading(_)) == is_bracketed(raw.trim())
+  claim if raw.trim().starts_with("[") { result is :heading(_) | :bad }
+
   line = raw.trim()
   if line.is_empty() or line[0] is '#' | ';' { return :nothing }
   if line.strip_prefix("[") is some(rest) {

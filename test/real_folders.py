@@ -20,6 +20,7 @@ NAMES = [
     b"100-b.old.conf",
 ]
 VALUES = ["0", "1", "2", "a = b # c", '"1"', "", "1\rx = 2"]
+BAD_LINES = ["x 9", "= 9", "[t", "[t] x = 9", "[t] # in [m]", "[t] x = [9]", "[t[0]", "[t]]"]
 KEYS = ["x", "y", "X", "s", "s.x", "s.s", "s.", "S", "s.x.y", "gyro"]  # These are given to --key.
 
 Rules = namedtuple("Rules", "options endings loads_dotfiles")
@@ -92,7 +93,7 @@ def write_fragment(path, rng):
         elif roll < 0.9:
             lines.append(spaced(rng.choice(["", "# x = 9", ";y=9", "#[t]", "#\rx = 9"])))
         else:
-            lines.append(spaced(rng.choice(["x 9", "= 9", "[t", "[t] x = 9"])))
+            lines.append(spaced(rng.choice(BAD_LINES)))
             bad_lines.append(number)
 
     newline, is_cut_at_nul = rng.choice(["\n", "\r\n"]), rng.random() < 0.05
