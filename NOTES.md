@@ -36,6 +36,8 @@
 - `mask` under `[gnss]` is the same setting as `gnss.mask` under no heading. Case matters.
 - Spaces around keys and values, CR before LF, and a UTF-8 byte order mark are dropped. Quotes,
   backslashes and a `#` after a value are part of the value.
+- A line that starts with `[` is a heading only if it ends at the `]` that closes that bracket,
+  counting brackets in pairs. So `[port[0]]` is one, and `[gnss] offset = [1, 2]` makes no sense.
 - A line that makes no sense is ignored, and the text ends at a NUL byte. A CR alone ends no line.
 - A fragment is "overridden" only where the final value differs from its own.
 

@@ -30,6 +30,22 @@ spec fn is_bracketed(line: [u8]) -> Bool {
     and every end in 1..line.size { open_brackets(line[..end]) > 0 }
 }
 
+fn closes_at_end(line: [u8]) -> Bool {
+  proved require line.starts_with("[")
+  claim result == is_bracketed(line)
+
+  var open = 0
+  for at, byte in line {
+    invariant open == open_brackets(line[..at])
+    invariant every end in 1..=at { open_brackets(line[..end]) > 0 }
+
+    if byte == '[' { open += 1 } else if byte == ']' { open -= 1 }
+    if open == 0 { return at == line.size - 1 }
+  }
+
+  false
+}
+
 fn parse_line(raw: [u8]) -> Line {
   // Nothing else passes for a heading, and what only starts like one is never passed over quietly.
   claim (result is :heading(_)) == is_bracketed(raw.trim())
@@ -37,9 +53,8 @@ fn parse_line(raw: [u8]) -> Line {
 
   line = raw.trim()
   if line.is_empty() or line[0] is '#' | ';' { return :nothing }
-  if line.strip_prefix("[") is some(rest) {
-    section = rest.strip_suffix("]") else return :bad
-    return :heading(section.trim())
+  if line[0] == '[' {
+    return if closes_at_end(line) { :heading(line[1..line.size - 1].trim()) } else { :bad }
   }
 
   (key, some(value)) = line.cut('=') else return :bad

@@ -23,6 +23,9 @@ test "lines that make no sense are listed, and the rest still count" {
   expect summary(text) == "4:rate=<1>"
 }
 
+expect summary("[port[0]]\nx=1\n[[a][b]]\nx=2") == "2:port[0].x=<1> 4:[a][b].x=<2>"
+expect parse(each("[", "[[]", "[]]", "[a][b]", "[a] # [m]", "[a] b = [1]")).bad_lines == [1]
+
 test "the text ends at a NUL byte" {
   expect summary("a=1\n\0b=2\n") == "1:a=<1>"
   expect parse("a=1\n\0b=2\n").is_cut_at_nul
