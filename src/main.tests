@@ -1262,3 +1262,82 @@ test "a heading's brackets are counted in pairs" with scenarios {
     """
   expect_report(files, "factory vessel", 1, report)
 }
+
+test "the factory's own layers aren't taken for fixes" with scenarios {
+  files = [
+    ("factory/10-defaults.conf", "mask = 5\nrate = 1\n"),
+    ("factory/20-model.conf", "rate = 2\n"),
+    ("vessel/50-ship.conf", "mask = 15\n"),
+  ]
+  report = """
+    Folders, lowest priority first
+      factory
+      vessel
+
+    Loaded, in order
+      1  factory/10-defaults.conf  overridden by factory/20-model.conf, vessel/50-ship.conf
+      2  factory/20-model.conf     in effect
+      3  vessel/50-ship.conf       in effect
+
+    Skipped
+      (none)
+
+    Final settings
+      mask = 15  (vessel/50-ship.conf:1)
+          overrides 5  (factory/10-defaults.conf:1)
+      rate = 2  (factory/20-model.conf:1)
+          overrides 1  (factory/10-defaults.conf:2)
+
+    Warnings
+      (none)
+
+    Suggested renames, each taken by itself
+      (--all adds 1 more, for what doesn't look like a fix)
+    """
+  expect_report(files, "factory vessel", 0, report)
+}
+
+test "a folder that's surveyed alone has fixes, and no defaults" with scenarios {
+  files = [
+    ("factory/10-defaults.conf", "mask = 5\nrate = 1\n"),
+    ("factory/20-model.conf", "rate = 2\n"),
+    ("vessel/50-ship.conf", "mask = 15\n"),
+  ]
+  report = """
+    Folders, lowest priority first
+      factory
+
+    Loaded, in order
+      1  factory/10-defaults.conf  partly overridden by factory/20-model.conf
+      2  factory/20-model.conf     in effect
+
+    Skipped
+      (none)
+
+    Final settings
+      mask = 5  (factory/10-defaults.conf:1)
+      rate = 2  (factory/20-model.conf:1)
+          overrides 1  (factory/10-defaults.conf:2)
+
+    Warnings
+      (none)
+
+    Suggested renames, each taken by itself
+      mv -i -- factory/10-defaults.conf factory/21-defaults.conf
+          rate changes from 2 to 1
+    """
+  expect_report(files, "factory", 1, report)
+}
+
+test "a missing folder counts as a second one, and a repeat doesn't" with scenarios {
+  with_files([("factory/10-a.conf", "rate = 1"), ("factory/20-b.conf", "rate = 2")], () => {
+    hint = "(--all adds 1 more, for what doesn't look like a fix)"
+    expect section("Suggested", "factory gone") == [hint]
+    expect section("Suggested", "factory ./factory gone") == [hint]
+
+    for arguments in ["--all factory gone", "gone factory", "./factory factory"] {
+      expect section("Suggested", arguments)
+        == ["mv -i -- factory/10-a.conf factory/21-a.conf", "    rate changes from 2 to 1"]
+    }
+  })
+}
