@@ -94,6 +94,13 @@ pub fn first_layer(folders: [Folder]) -> Size {
   folders.find_where(folder => folder.presence is not :same_as(_)) else folders.size
 }
 
+// Two or more different folders are given, present or missing.
+pub spec fn are_several(folders: [Folder]) -> Bool {
+  any layer, folder in folders {
+    folder.presence is not :same_as(_) and not is_first_folder(folders, layer)
+  }
+}
+
 // Every layer that's mentioned is one of the folders.
 pub spec fn fit_together(folders: [Folder], fragments: [Fragment]) -> Bool {
   (every it in fragments { it.layer < folders.size }) and every folder in folders {

@@ -72,6 +72,14 @@ pub fn Report.new(take folders: List<Folder>, take survey: Survey, suggests_all:
       or not advice.is_plainly_no_fix(result.survey, it.at, fragment.first_layer(result.folders))
   }
 
+  // Nor does it suggest promoting a default that loads, which could undo the ship's own settings.
+  claim every at in result.survey.order {
+    if fragment.are_several(result.folders)
+        and fragment.is_first_folder(result.folders, result.survey.fragments[at].layer) {
+      suggests_all or not advises(result.proposal, at)
+    }
+  }
+
   backups = backup.find_all(survey)
   suggested: Proposal =
     :suggestions(advice.suggest(survey, fragment.first_layer(folders), backups, suggests_all))

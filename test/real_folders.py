@@ -258,7 +258,8 @@ class Loader:
             return (len(document.bad_lines) <= len(document.settings) and not document.is_cut_at_nul
                     and not re.search(rb"\.(disabled|off\d*)\Z", path))
         if path in self.order:
-            return any(layer_of(rival) <= layer_of(path) for rival in self.rivals(path))
+            return layer_of(path) > 0 and any(layer_of(rival) <= layer_of(path)
+                                              for rival in self.rivals(path))
         return layer_of(path) > 0 and not self.reasons[path].startswith("disabled by")
 
 
