@@ -68,6 +68,7 @@
   - backups
   - files with an ignored name that have a NUL byte or more senseless lines than settings, or whose
     name ends in `.disabled`, or in `.off` and any digits (in lower case)
+  - fragments that load from the first folder, if a different folder is given too, even a missing one
   - fragments that load and lose only to higher folders, going by where the final values come from
   - fragments that a link to /dev/null disables, and those in the first folder that a namesake hides
 - A rename stays in its folder, and sorts after the fragments that win over it. Its name isn't used

@@ -1,5 +1,5 @@
 // Picks out the fixes that don't take effect, and suggests a name for each.
-import ./fragment { Fragment, Name, has_every_name, links_to, names_in_use }
+import ./fragment { Folder, Fragment, Name, has_every_name, links_to, names_in_use }
 import ./loader
 import ./naming
 import ./rename { Rename }
@@ -51,10 +51,10 @@ pub spec fn covers(advice: [Advice], at: Size) -> Bool {
 
 // A link to /dev/null disables the fragment, or it loads and only loses to higher folders, or it's
 // a default that a namesake hides.
-pub spec fn is_replaced_from_above(survey: Survey, at: Size, first_layer: Size) -> Bool {
+pub spec fn is_replaced_from_above(survey: Survey, at: Size, folders: [Folder]) -> Bool {
   at < survey.fragments.size and match survey.verdicts[at] {
     :disabled(_) => true
-    :hidden(_) => survey.fragments[at].layer == first_layer
+    :hidden(_) => survey.fragments[at].layer == fragment.first_layer(folders)
     :loaded => every key, final in survey.finals {
       if is_unmet(survey, at, key) {
         survey.fragments[final.source].layer > survey.fragments[at].layer
@@ -78,19 +78,28 @@ pub spec fn is_switched_off(survey: Survey, at: Size) -> Bool {
     and has_off_ending(survey.fragments[at].name)
 }
 
-pub spec fn is_plainly_no_fix(survey: Survey, at: Size, first_layer: Size) -> Bool {
-  is_ignored_data(survey, at)
-    or is_switched_off(survey, at)
-    or is_replaced_from_above(survey, at, first_layer)
+// The fragment loads from the first of several folders.
+pub spec fn is_loaded_default(survey: Survey, at: Size, folders: [Folder]) -> Bool {
+  at < survey.fragments.size
+    and survey.order.has(at)
+    and fragment.are_several(folders)
+    and fragment.is_first_folder(folders, survey.fragments[at].layer)
 }
 
-// It's above the first folder, has no more lines that make no sense than it has settings, isn't
-// binary data, and wasn't switched off or replaced from above.
-pub spec fn is_plainly_a_fix(survey: Survey, at: Size, first_layer: Size) -> Bool {
+pub spec fn is_plainly_no_fix(survey: Survey, at: Size, folders: [Folder]) -> Bool {
+  is_ignored_data(survey, at)
+    or is_switched_off(survey, at)
+    or is_loaded_default(survey, at, folders)
+    or is_replaced_from_above(survey, at, folders)
+}
+
+// It loads or is above the first folder, has no more lines that make no sense than it has settings,
+// isn't binary data or a default, and wasn't switched off or replaced from above.
+pub spec fn is_plainly_a_fix(survey: Survey, at: Size, folders: [Folder]) -> Bool {
   at < survey.fragments.size
-    and survey.fragments[at].layer > first_layer
+    and (survey.order.has(at) or survey.fragments[at].layer > fragment.first_layer(folders))
     and survey.fragments[at].document.bad_lines.size <= survey.fragments[at].document.settings.size
-    and not is_plainly_no_fix(survey, at, first_layer)
+    and not is_plainly_no_fix(survey, at, folders)
 }
 
 // The name ends in .disabled, or in .off and any digits.
@@ -101,7 +110,7 @@ fn has_off_ending(name: [u8]) -> Bool {
 }
 
 // Whether a fragment that doesn't take effect was probably meant to.
-fn is_likely_fix(survey: Survey, at: Size, first_layer: Size) -> Bool {
+fn is_likely_fix(survey: Survey, at: Size, folders: [Folder]) -> Bool {
   it = survey.fragments[at]
   match survey.verdicts[at] {
     // A README may well have a line or two that reads as a setting, and so may binary data.
@@ -109,8 +118,9 @@ fn is_likely_fix(survey: Survey, at: Size, first_layer: Size) -> Bool {
       and not it.document.is_cut_at_nul
       and not has_off_ending(it.name)
     // The first folder has the defaults, which are there for higher folders to replace.
-    :hidden(_) => it.layer > first_layer
-    :loaded => survey.rivals(at).any(rival => survey.fragments[rival].layer <= it.layer)
+    :hidden(_) => it.layer > fragment.first_layer(folders)
+    :loaded => not fragment.is_first_of_several(folders, it.layer)
+      and survey.rivals(at).any(rival => survey.fragments[rival].layer <= it.layer)
     :disabled(_) | :not_loadable => false
   }
 }
@@ -145,7 +155,7 @@ fn remedy_for(survey: Survey, at: Size, taken: Set<Name>) -> Remedy {
 // With `for_all`, this also covers what doesn't look like a fix.
 pub fn suggest(
   survey: Survey,
-  first_layer: Size,
+  folders: [Folder],
   backups: Set<Size>,
   for_all: Bool,
 ) -> List<Advice> {
@@ -157,13 +167,14 @@ pub fn suggest(
   // No neglected fix is passed over.
   claim every at, _ in survey.fragments {
     if is_neglected(survey, at)
-        and (for_all or (is_plainly_a_fix(survey, at, first_layer) and not backups.has(at))) {
+        and (for_all or (is_plainly_a_fix(survey, at, folders) and not backups.has(at))) {
       covers(result, at)
     }
   }
 
-  // What was replaced from above or switched off isn't taken for a fix, and nor is binary data.
-  claim every it in result { for_all or not is_plainly_no_fix(survey, it.at, first_layer) }
+  // What was replaced from above or switched off isn't taken for a fix, and nor is binary data or
+  // a loaded default.
+  claim every it in result { for_all or not is_plainly_no_fix(survey, it.at, folders) }
 
   var taken = names_in_use(survey.fragments), found = List<Advice>()
   for at, _ in survey.fragments {
@@ -174,17 +185,17 @@ pub fn suggest(
     }
 
     invariant has_no_repeats(found)
-    invariant every it in found { for_all or not is_plainly_no_fix(survey, it.at, first_layer) }
+    invariant every it in found { for_all or not is_plainly_no_fix(survey, it.at, folders) }
 
     invariant every done in 0..at {
       if is_neglected(survey, done)
-          and (for_all or (is_plainly_a_fix(survey, done, first_layer) and not backups.has(done))) {
+          and (for_all or (is_plainly_a_fix(survey, done, folders) and not backups.has(done))) {
         covers(found, done)
       }
     }
 
     if survey.unmet_keys(at).is_empty() { continue }
-    if not for_all and (backups.has(at) or not is_likely_fix(survey, at, first_layer)) { continue }
+    if not for_all and (backups.has(at) or not is_likely_fix(survey, at, folders)) { continue }
 
     remedy = remedy_for(survey, at, taken)
     if remedy is :rename(it) { taken.add(it.name) }  // So no two suggestions collide.

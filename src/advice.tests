@@ -1,10 +1,15 @@
 import ./backup
-import ./fragment { Fragment }
+import ./fragment { Folder, Fragment }
 import ./helpers { entry, file, linked, survey_of }
 
-fn advice_on(take fragments: List<Fragment>, for_all: Bool = false) -> List<Text> {
+fn advice_on(
+  take fragments: List<Fragment>,
+  for_all: Bool = false,
+  layers: Size = 3,
+) -> List<Text> {
   it = survey_of(fragments)
-  suggest(it, 0, backup.find_all(it), for_all).map(advice => match advice.remedy {
+  folders = List.filled_by(layers, layer => Folder { path: "{layer}".bytes })
+  suggest(it, folders, backup.find_all(it), for_all).map(advice => match advice.remedy {
     :rename(preview) => "{advice.at}: {preview.name.utf8_lossy()}"
     :is_linked(by) => "{advice.at}: is_linked({by})"
     :uncertain => "{advice.at}: uncertain"
@@ -18,8 +23,15 @@ test "each kind of neglected fix gets a name" {
   expect advice_on([file(1, "50-a.conf", "x=2"), file(2, "50-a.conf", "x=1")]) == ["0: 51-a.conf"]
   expect advice_on([file(1, "50-a.conf", "x=2"), entry(2, "50-a.conf", :broken_link)])
     == ["0: 50-a-2.conf"]
-  expect advice_on([file(each(0, 1), "100-a.conf", "x=2"), file(0, "20-b.conf", "x=1")])
-    == ["0: 21-a.conf"]
+  expect advice_on([file(1, "100-a.conf", "x=2"), file(0, "20-b.conf", "x=1")]) == ["0: 21-a.conf"]
+}
+
+test "what loads from the first folder gets a name only on request, or if there's no other" {
+  fragments = [file(0, "100-a.conf", "x=2"), file(0, "20-b.conf", "x=1")]
+  expect advice_on(fragments) == []
+  expect advice_on(fragments, for_all: true) == ["0: 21-a.conf"]
+  expect advice_on(fragments, layers: 1) == ["0: 21-a.conf"]
+  expect advice_on([file(0, "a.txt", "x=1")]) == ["0: a.conf"]
 }
 
 test "the name gets past every rival, and no further" {

@@ -101,6 +101,14 @@ pub spec fn are_several(folders: [Folder]) -> Bool {
   }
 }
 
+pub fn is_first_of_several(folders: [Folder], layer: Size) -> Bool {
+  claim result == (is_first_folder(folders, layer) and are_several(folders))
+
+  layer == first_layer(folders)
+    and folders.find_last_where(folder => folder.presence is not :same_as(_)) is some(last)
+    and last > layer
+}
+
 // Every layer that's mentioned is one of the folders.
 pub spec fn fit_together(folders: [Folder], fragments: [Fragment]) -> Bool {
   (every it in fragments { it.layer < folders.size }) and every folder in folders {

@@ -59,30 +59,21 @@ pub fn Report.new(take folders: List<Folder>, take survey: Survey, suggests_all:
   // A plain fix that doesn't take effect gets advice even without --all.
   claim every at, _ in result.survey.fragments {
     if is_neglected(result.survey, at)
-        and advice.is_plainly_a_fix(result.survey, at, fragment.first_layer(result.folders))
+        and advice.is_plainly_a_fix(result.survey, at, result.folders)
         and not backup.find_all(result.survey).has(at) {
       advises(result.proposal, at)
     }
   }
 
   // Unless it's asked to, it never suggests reviving what a higher folder has replaced, what was
-  // switched off, or binary data that the loader now ignores.
+  // switched off, or binary data that the loader now ignores. Nor does it suggest promoting a
+  // default that loads, which could undo the ship's own settings.
   claim result.proposal is :suggestions(found) and every it in found {
-    suggests_all
-      or not advice.is_plainly_no_fix(result.survey, it.at, fragment.first_layer(result.folders))
-  }
-
-  // Nor does it suggest promoting a default that loads, which could undo the ship's own settings.
-  claim every at in result.survey.order {
-    if fragment.are_several(result.folders)
-        and fragment.is_first_folder(result.folders, result.survey.fragments[at].layer) {
-      suggests_all or not advises(result.proposal, at)
-    }
+    suggests_all or not advice.is_plainly_no_fix(result.survey, it.at, result.folders)
   }
 
   backups = backup.find_all(survey)
-  suggested: Proposal =
-    :suggestions(advice.suggest(survey, fragment.first_layer(folders), backups, suggests_all))
+  suggested: Proposal = :suggestions(advice.suggest(survey, folders, backups, suggests_all))
   Report {
     folders,
     warnings: warnings.find_all(survey, backups, suggested),
