@@ -1,5 +1,5 @@
 #!/usr/bin/env python3
-"""Surveys far more than a ship would have: many fragments, many fixes, and one huge file."""
+"""Surveys far more than a ship would have: many fragments, many fixes, and huge files."""
 import os
 import subprocess
 
@@ -15,6 +15,23 @@ def survey(*arguments):
     assert run.returncode == 1, run.stderr
     return run.stdout
 
+
+def bytes_read():
+    """Linux counts what this process has read, along with its children that have ended."""
+    with open("/proc/self/io") as counts:
+        return int(counts.readline().removeprefix("rchar:"))
+
+
+# However a log is named or reached, and whatever is asked, none of it is read.
+write("logs/50-rate.txt", ["rate = 10"])
+write("logs/gnss.log", [f"{tick} gnss fix=3 sats=9" for tick in range(30_000)])
+write("logs/gnss.log.1", [f"{tick} gnss fix=3 sats=9" for tick in range(1_000_000)])
+os.symlink("gnss.log.1", "logs/.latest.conf")
+for options in [], ["--all"], ["--key=rate"], ["--fix=logs/50-rate.txt"]:
+    before = bytes_read()
+    report = survey(*options, "logs")
+    assert bytes_read() - before < 100_000, (options, bytes_read() - before)
+    assert report.count("looks like a log") == 3 and report.count("mv -i") == 1, report
 
 for unit in range(1000):
     write(f"factory/50-unit{unit}.conf", [f"unit{unit}.key{key} = 1" for key in range(10)])

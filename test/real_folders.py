@@ -17,7 +17,7 @@ NAMES = [
     b"Z.conf", b"zz.conf", b"\xff'.conf", "\u00e9.conf".encode(), b"20-a.old.conf",
     b"20-a.conf.txt", b"21-a.CONF", b"30-c", b"30-c.conf", b".30-c.conf", b"$x \n.txt",
     b"20-a.cfg", b"21-a.conf~", b"20-a.conf.off", b"21-a.conf.off2", b"30-c.disabled",
-    b"100-b.old.conf",
+    b"100-b.old.conf", b"20-a.log", b"20-a.log.txt",
 ]
 VALUES = ["0", "1", "2", "a = b # c", '"1"', "", "1\rx = 2"]
 BAD_LINES = ["x 9", "= 9", "[t", "[t] x = 9", "[t] # in [m]", "[t] x = [9]", "[t[0]", "[t]]"]
@@ -30,6 +30,7 @@ OTHER_RULES = [
     Rules(["--ending", ".txt"], [b".txt"], False),
     Rules(["-e", ".cfg", "-e", ".conf"], [b".cfg", b".conf"], False),
     Rules(["-e", "a.conf", "--dotfiles", "-e", ".CONF"], [b"a.conf", b".CONF"], True),
+    Rules(["-e", ".log", "-e", ".conf"], [b".log", b".conf"], False),
     Rules(["--ending="], [b""], False),
     Rules(["--ending=", "--dotfiles"], [b""], True),
 ]
@@ -46,7 +47,7 @@ PHRASES = [
     "hidden by", "disabled by", "it's also", "partly overridden", "overrides", "this also lets",
     "depends on its name", "starts with a dot", "backup copy", "loads before", "isn't a setting",
     "NUL byte", "--all adds", "has a CR", "replaces that", "nothing loads", "ln -s", ".off2\n",
-    "still loses", "no longer set",
+    "still loses", "no longer set", "looks like a log",
 ]
 REFUSALS = [
     "no such entry", "given twice", "needs a file", "already ignores", "would accept",
@@ -98,8 +99,9 @@ def write_fragment(path, rng):
 
     newline, is_cut_at_nul = rng.choice(["\n", "\r\n"]), rng.random() < 0.05
     text = rng.choice(["", "", "\ufeff"]) + newline.join(lines) + rng.choice(["", newline])
+    contents = text.encode() + (b"\0\nx = 9\ry\n" if is_cut_at_nul else b"")
     with open(path, "wb") as file:
-        file.write(text.encode() + (b"\0\nx = 9\ry\n" if is_cut_at_nul else b""))
+        file.write(contents.ljust(rng.choice([0] * 50 + [1_000_000, 1_000_001])))
     cr_lines = [number for number, line in enumerate(lines, 1) if "\r" in line.strip()]
     documents[os.stat(path).st_ino] = Document(
         settings, bad_lines, is_cut_at_nul, cr_lines, assignments)
@@ -185,6 +187,7 @@ class Loader:
             reason = self.reason_to_ignore(path, highest[os.path.basename(path)])
             if reason or describe(path):
                 self.reasons[path] = "; it's also ".join(filter(None, [reason, describe(path)]))
+                self.reasons[path] += "; it looks like a log or other data" * self.is_log(path)
                 continue
             self.order.append(path)
             for key, (value, _) in settings_in(path).items():
@@ -203,8 +206,12 @@ class Loader:
         what = f", {describe(highest)}" if describe(highest) else ""
         return f"hidden by its namesake {quote(highest)}{what}"
 
+    def is_log(self, path):
+        return (os.path.isfile(path) and self.reason_to_ignore(path, highest=path) is not None
+                and (path.endswith(b".log") or os.path.getsize(path) > 1_000_000))
+
     def unmet(self, path):
-        settings = settings_in(path) if os.path.isfile(path) else {}
+        settings = settings_in(path) if os.path.isfile(path) and not self.is_log(path) else {}
         return [key for key, (value, _) in settings.items() if self.values.get(key) != value]
 
     def rivals(self, path):
