@@ -32,6 +32,13 @@
 - If the loader would open a fragment that the survey can't read, the final settings are marked
   uncertain. No rename is suggested whose outcome depends on such a fragment.
 
+**Logs**
+- A file, or a link to one, is taken for a log if the loader ignores its name, and that name ends in
+  `.log` (in lower case) or the file has over 1,000,000 bytes. A hidden or disabled one never is.
+- Its row in Skipped ends with `; it looks like a log or other data`, even if `--fix` names it. If it
+  can't be opened, the row first says that it's unreadable.
+- It gets no suggestion, even with `--all`, and the closing hint doesn't count it.
+
 **The text of a fragment**
 - `mask` under `[gnss]` is the same setting as `gnss.mask` under no heading. Case matters.
 - Spaces around keys and values, CR before LF, and a UTF-8 byte order mark are dropped. Quotes,
@@ -64,7 +71,8 @@
   the first line that each names.
 
 **Suggested renames**
-- A neglected fix is any fragment with a value that isn't final. Without `--all`, that leaves out:
+- A neglected fix is any fragment but a log with a value that isn't final. Without `--all`, that
+  leaves out:
   - backups
   - files with an ignored name that have a NUL byte or more senseless lines than settings, or whose
     name ends in `.disabled`, or in `.off` and any digits (in lower case)

@@ -11,7 +11,8 @@ pub fn leading_digits(name: [u8]) -> [u8] {
 // What an entry turns out to be, once its links are followed.
 pub type Kind =
   | file
-  | null_link  // It leads to /dev/null.
+  | passed_over  // It's a file that was taken for a log, so its text was left on the disk.
+  | null_link    // It leads to /dev/null.
   | broken_link
   | folder
   | special  // It's a pipe, a socket or a device.
@@ -29,6 +30,7 @@ pub data Fragment {
   kind: Kind = :file,
   document: Frozen<Document> = Frozen.of(Document {}),
   leads_to: List<Place> = [],  // If it's a link, it depends on what has these names.
+  is_log: Bool = false,        // It looks like a log or other data, whether or not it was read.
 } where kind is :file or document.settings.is_empty()
 
 pub spec fn links_to(link: Fragment, it: Fragment) -> Bool {

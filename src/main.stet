@@ -83,7 +83,7 @@ fn main() -> u8 {
   // Apart from --help, an exit code of 0 or 1 means that it printed the report on just what it
   // scanned, and that it could read all that the loader would open.
   claim if result < 2 {
-    cli.read<Options> failed _ or any scan.read_folders(_) returned found {
+    cli.read<Options> failed _ or any scan.read_folders(_, _, _) returned found {
       any Report.text(it, asked) returned text {
         io.printed() == text.bytes
           and identical(it.survey.fragments, found.fragments)
@@ -97,6 +97,16 @@ fn main() -> u8 {
   claim before Report.text(it, asked) {
     any cli.read<Options>(_, _, _, _, _) returned options {
       identical(it.survey.rules, options.rules()) and identical(asked, options.choice())
+    }
+  }
+
+  // Nothing that the loader might open was passed over, and no log gets a suggestion.
+  claim before Report.text(it, _) {
+    every at, entry in it.survey.fragments {
+      (if entry.kind is :passed_over { not loader.has_good_name(it.survey.rules, entry.name) })
+        and if entry.is_log and it.proposal is :suggestions(_) {
+          not survey.is_neglected(it.survey, at)
+        }
     }
   }
 
@@ -117,14 +127,16 @@ fn main() -> u8 {
       or scan.read_folders failed _
       or plan_for failed _
       or io.write_stdout failed _
-      or (any scan.read_folders(_) returned found {
+      or (any scan.read_folders(_, _, _) returned found {
         every folder in found.folders { folder.presence is :missing }
       })
       or any Report.text(it, _) returned _ { not survey.is_all_read(it.survey) }
   }
 
   options = cli.read<Options>("fragments") catch e { return cli.report(e) }
-  found = scan.read_folders(options.folders.map(folder => folder.path())) catch e {
+  rules = options.rules()
+  folders = options.folders.map(folder => folder.path())
+  found = scan.read_folders(folders, rules, options.fixes.map(file => file.path())) catch e {
     return io.report(exit_trouble, "fragments: {e}")
   }
 
@@ -132,7 +144,7 @@ fn main() -> u8 {
     return io.report(exit_trouble, "fragments: none of these folders exists")
   }
 
-  present = Survey(options.rules(), found.fragments)
+  present = Survey(rules, found.fragments)
   it = if options.wants_plan() {
     made = plan_for(options, found, present) catch e {
       reason = match e {

@@ -5,10 +5,12 @@ import system
 import unix
 import ./document { Document }
 import ./fragment { Folder, Fragment, Kind, Name, Passage, Place, Presence }
+import ./loader { Rules }
 import ./request { Named }
 
-const max_link_hops = 40     // Linux gives up after this many.
-const max_path_bytes = 4093  // Linux allows 4,095, and a folder may need "/." added.
+const max_link_hops = 40         // Linux gives up after this many.
+const max_path_bytes = 4093      // Linux allows 4,095, and a folder may need "/." added.
+const max_fix_bytes = 1_000_000  // A larger file is taken for a log, if its name is ignored.
 
 pub data Scan {
   folders: List<Folder>,
@@ -18,7 +20,8 @@ pub data Scan {
 
 // Reads the folders, which are given with the lowest priority first. It fails if one can't be
 // listed, since any name in it could hide another. An entry that can't be read is kept, as such.
-pub fn read_folders(paths: [Path]) -> Scan {
+// A log is only read if it's among the fixes.
+pub fn read_folders(paths: [Path], rules: Rules, fixes: [Path] = []) -> Scan {
   claim if succeeds {
     io.list_names never failed and result.folders.size == paths.size
   }
@@ -28,9 +31,10 @@ pub fn read_folders(paths: [Path]) -> Scan {
   // Each folder that's present was read, and none of its entries is left out.
   claim if succeeds {
     every layer, folder in result.folders {
-      folder.presence is not :present or any read_folder(_, read_layer, path) returned entries {
-        read_layer == layer and path == paths[layer] and has_all(result.fragments, entries)
-      }
+      folder.presence is not :present
+        or any read_folder(_, read_layer, path, _, _) returned entries {
+          read_layer == layer and path == paths[layer] and has_all(result.fragments, entries)
+        }
     }
   }
 
@@ -59,6 +63,10 @@ pub fn read_folders(paths: [Path]) -> Scan {
     every it in result.fragments { result.folders[it.layer].presence is :present }
   }
 
+  claim if succeeds {
+    every it in result.fragments { is_spared_rightly(rules, it, fixes.is_empty()) }
+  }
+
   var stats = List<system.Stat?>()
   for layer, path in paths {
     invariant stats.size == layer
@@ -68,6 +76,11 @@ pub fn read_folders(paths: [Path]) -> Scan {
 
     stats.push(io.stat(path))
   }
+
+  // If a fix's folder can't be reached, find_entry reports that.
+  wanted = fixes.filter_map(path => {
+    place_of(stats, system.raw_name_bytes(path.display())) catch _ { none }
+  })
 
   var scan = Scan { folders: [], fragments: [], stats }
   for layer, path in paths {
@@ -80,9 +93,10 @@ pub fn read_folders(paths: [Path]) -> Scan {
 
     // The entries of earlier folders are kept.
     invariant every done, folder in scan.folders {
-      folder.presence is not :present or any read_folder(_, read_layer, from) returned entries {
-        read_layer == done and from == paths[done] and has_all(scan.fragments, entries)
-      }
+      folder.presence is not :present
+        or any read_folder(_, read_layer, from, _, _) returned entries {
+          read_layer == done and from == paths[done] and has_all(scan.fragments, entries)
+        }
     }
 
     // A repeat has the stat of a later folder.
@@ -100,9 +114,13 @@ pub fn read_folders(paths: [Path]) -> Scan {
       it.layer < layer and scan.folders[it.layer].presence is :present
     }
 
+    invariant every it in scan.fragments { is_spared_rightly(rules, it, fixes.is_empty()) }
+
     presence = presence_of(stats, layer)
     scan.folders.push(Folder { path: system.raw_name_bytes(path.display()), presence })
-    if presence is :present { scan.fragments.append(read_folder(stats, layer, path)) }
+    if presence is :present {
+      scan.fragments.append(read_folder(stats, layer, path, rules, wanted))
+    }
   }
 
   scan
@@ -114,7 +132,23 @@ spec fn has_all(fragments: [Fragment], entries: [Fragment]) -> Bool {
   }
 }
 
-fn read_folder(stats: [system.Stat?], layer: Size, path: Path) -> List<Fragment> {
+// Only a log is passed over, and nothing that the loader might open is taken for one. With no
+// fixes, no log is read.
+pub spec fn is_spared_rightly(rules: Rules, it: Fragment, has_no_fixes: Bool) -> Bool {
+  if it.is_log {
+    not loader.has_good_name(rules, it.name) and not (has_no_fixes and it.kind is :file)
+  } else {
+    it.kind is not :passed_over
+  }
+}
+
+fn read_folder(
+  stats: [system.Stat?],
+  layer: Size,
+  path: Path,
+  rules: Rules,
+  fixes: [Place],
+) -> List<Fragment> {
   // There's one fragment for each name in the listing.
   claim if succeeds {
     any io.list_names(listed) returned names {
@@ -124,7 +158,11 @@ fn read_folder(stats: [system.Stat?], layer: Size, path: Path) -> List<Fragment>
     }
   }
 
-  io.list_names(path).map(name => read_entry(stats, layer, path, name))
+  claim if succeeds {
+    every it in result { is_spared_rightly(rules, it, fixes.is_empty()) }
+  }
+
+  io.list_names(path).map(name => read_entry(stats, layer, path, name, rules, fixes))
 }
 
 // A folder that's given twice, perhaps through a link, counts only at its highest priority.
@@ -146,8 +184,17 @@ fn layer_of(stats: [system.Stat?], folder: system.Stat) -> Size? {
   stats.find_last_where(stat => stat is some(it) and it.is_same_file(folder))
 }
 
-fn read_entry(stats: [system.Stat?], layer: Size, folder: Path, name: Str) -> Fragment {
+fn read_entry(
+  stats: [system.Stat?],
+  layer: Size,
+  folder: Path,
+  name: Str,
+  rules: Rules,
+  fixes: [Place],
+) -> Fragment {
   claim result.layer == layer and result.name == system.raw_name_bytes(name)
+  claim is_spared_rightly(rules, result, fixes.is_empty())
+  claim if result.kind is :passed_over { read_to_nul never called }
 
   // A file has what was read from it, and an entry that couldn't be read says so.
   claim if result.kind is :file {
@@ -166,17 +213,29 @@ fn read_entry(stats: [system.Stat?], layer: Size, folder: Path, name: Str) -> Fr
   var found = Fragment { layer, name: system.raw_name_bytes(name) }
   {
     found.kind = kind_at(path)
+    found.is_log =
+      found.kind is :file and not rules.accepts(found.name) and looks_like_log(found.name, path)
     follow_links(stats, path, edit found.leads_to) catch e {
       // The way from a broken link may end in a loop.
       if found.kind is not :broken_link or e.reason is not :invalid { fail e }
     }
 
-    if found.kind is :file { found.document = Frozen.of(read_document(path)) }
+    if found.is_log and not fixes.has(Place { layer, name: found.name }) {
+      _ = file_details.open_regular_file(path)  // This finds out whether it's unreadable.
+      found.kind = :passed_over
+    } else if found.kind is :file {
+      found.document = Frozen.of(read_document(path))
+    }
   } catch e {
     found.kind = :unreadable(reason_of(e))
   }
 
   found
+}
+
+fn looks_like_log(name: [u8], path: Path) -> Bool {
+  name.ends_with(".log")
+    or (file_details.metadata(path, follow: true) is some(file) and file.size > max_fix_bytes)
 }
 
 fn reason_of(e: io.Error) -> Text { "{e.reason}" }

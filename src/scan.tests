@@ -1,9 +1,10 @@
 import system { FakeDisk }
+import ./helpers { conf }
 
 with Fs, Disk, FileInfo, FileControl = FakeDisk.new()
 
 fn kind_named(name: Str) -> Kind {
-  found = read_folders(["vessel"]).fragments.first_where(it => it.name == name.bytes)
+  found = read_folders(["vessel"], conf()).fragments.first_where(it => it.name == name.bytes)
   found?.kind else panic("the entry is missing from the scan")
 }
 
@@ -11,7 +12,7 @@ test "every entry is found, in its layer" {
   Fs.files["factory/a.conf"] = "x=1".bytes
   Fs.files["vessel/.hidden"] = []
   Fs.files["vessel/old/b.conf"] = []
-  found = read_folders(["factory", "vessel"]).fragments
+  found = read_folders(["factory", "vessel"], conf()).fragments
   expect found.map(it => "{it.layer} {it.name.utf8_lossy()} {it.kind}")
     == ["0 a.conf file", "1 .hidden file", "1 old folder"]
   expect found[0].document.value == document.parse("x=1")
@@ -42,7 +43,7 @@ test "a link notes the surveyed names that it depends on, even missing ones" {
   file_details.make_symlink("../alias/real.txt", "vessel/b")
   file_details.make_symlink("gone.conf", "vessel/c")
   file_details.make_symlink("d/x", "vessel/d")
-  found = read_folders(["factory", "vessel"]).fragments
+  found = read_folders(["factory", "vessel"], conf()).fragments
   expect found.map(it => it.leads_to.map(to => "{to.layer} {to.name.utf8_lossy()}"))
     == [[], ["1 b", "0 real.txt"], ["0 real.txt"], ["1 gone.conf"], []]
   expect found[4].kind == :broken_link
@@ -62,16 +63,16 @@ test "a file that can't be read isn't taken to be empty" {
 
 test "a missing folder is empty, and one that can't be listed is a failure" {
   Fs.files["vessel/a.conf"] = []
-  expect read_folders(["temporary"]).folders[0].presence == :missing
-  expect read_folders(["vessel/a.conf"]) fails io.Error { reason: :not_folder, .. }
+  expect read_folders(["temporary"], conf()).folders[0].presence == :missing
+  expect read_folders(["vessel/a.conf"], conf()) fails io.Error { reason: :not_folder, .. }
   file_details.chmod("vessel", 0)
-  expect read_folders(["vessel"]) fails io.Error { reason: :denied, .. }
+  expect read_folders(["vessel"], conf()) fails io.Error { reason: :denied, .. }
 }
 
 test "a folder that's given twice is read once" {
   Fs.files["vessel/a.conf"] = []
   file_details.make_symlink("vessel", "alias")
-  scan = read_folders(["vessel", "vessel/", "alias"])
+  scan = read_folders(["vessel", "vessel/", "alias"], conf())
   expect scan.folders.map(it => it.presence) == [:same_as(2), :same_as(2), :present]
   expect scan.fragments.map(it => it.layer) == [2]
 }
@@ -81,12 +82,33 @@ test "whichever call fails, the scan is right or says that it isn't" {
   Fs.files["vessel/b.conf"] = "x=2".bytes
   file_details.make_symlink("../factory/a.conf", "vessel/c.conf")
   file_details.make_symlink("gone.conf", "vessel/d.conf")
-  expected = read_folders(["factory", "vessel"])
+  expected = read_folders(["factory", "vessel"], conf())
 
   Fs.failing_calls = [each(0..60)]
-  scan = read_folders(["factory", "vessel"]) catch io.Error { reason: :other, .. } { return }
+  scan = read_folders(["factory", "vessel"], conf()) catch io.Error { reason: :other, .. } {
+    return
+  }
+
   expect scan.folders == expected.folders and scan.fragments.size == 4
   for at, it in scan.fragments {
     expect it == expected.fragments[at] or it.kind is :unreadable(_)
   }
+}
+
+test "a log is read just if it's a fix, however that's spelled" {
+  for path in ["factory/a.log", "vessel/a.log", "vessel/b.log"] { Fs.files[path] = "x=1".bytes }
+  found = read_folders(["factory", "vessel"], conf(), ["factory/../vessel/a.log"]).fragments
+  expect found.map(it => it.kind) == [:passed_over, :file, :passed_over]
+  expect found.all(it => it.is_log) and found[1].document.value == document.parse("x=1")
+}
+
+test "whichever call fails, a log that's a fix isn't taken for an empty file" {
+  Fs.files["vessel/a.log"] = "x=1".bytes
+  Fs.failing_calls = [each(0..20)]
+  scan = read_folders(["vessel"], conf(), ["vessel/a.log"]) catch io.Error { reason: :other, .. } {
+    return
+  }
+
+  it = scan.fragments[0]
+  expect (it.kind is :file) == (it.document.value == document.parse("x=1"))
 }

@@ -47,8 +47,11 @@ report = survey(*(f"--retire=factory/50-unit{unit}.conf" for unit in range(1000)
 assert report.count("mv -i") == 1000 and report.count("is no longer set") == 10_000
 
 write("huge/all.txt", [f"key{key} = 1" for key in range(300_000)] + ["long = " + "x" * 10_000_000])
-assert survey("huge").count(" is set to ") == 300_001
 assert survey("--fix", "huge/all.txt", "huge").count(" is set to ") == 300_001
+os.rename("huge/all.txt", "huge/all.conf")
+os.mkdir("off")
+os.symlink("/dev/null", "off/all.conf")
+assert survey("--all", "huge", "off").count(" is set to ") == 300_001
 
 write("twice/all.conf", [f"key{key} = {value}" for value in (1, 2) for key in range(300_000)])
 write("twice/log.conf", [f"time = {tick}" for tick in range(1_000_000)])
