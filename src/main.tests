@@ -1,5 +1,6 @@
 // These tests run the real main on a simulated machine.
 import file_details
+import io
 import server/scenarios { CommandResult, run_command, write_file }
 
 fn with_files(files: [(Str, Str)], scene: fn()) {
@@ -1494,5 +1495,94 @@ test "only a file or a link to one is taken for a log, even if it's unreadable" 
       "--fix etc/d.log etc",
       "etc/d.log: --fix needs a file or a link to one, but it's unreadable (access is denied)",
     )
+  })
+}
+
+test "a namesake that sets nothing doesn't wipe out the defaults without a warning" with scenarios {
+  files = [
+    ("factory/20-gnss.conf", "gnss.mask = 5\n"),
+    ("factory/30-imu.conf", "imu.filter = slow\n"),
+    ("factory/40-log.conf", "log.level = info\n"),
+    ("factory/50-spare.conf", "# nothing yet\n"),
+    ("factory/60-wind.conf", "wind.port = 2\n"),
+    ("vessel/20-gnss.conf", ""),
+    ("vessel/30-imu.conf", "# imu.filter = fast\n"),
+    ("vessel/40-log.conf/notes", ""),
+    ("vessel/50-spare.conf", ""),
+    ("vessel/60-wind.conf", "wind.port = 3\n"),
+  ]
+  report = """
+    Folders, lowest priority first
+      factory
+      vessel
+
+    Loaded, in order
+      1  vessel/20-gnss.conf   sets nothing
+      2  vessel/30-imu.conf    sets nothing
+      3  vessel/50-spare.conf  sets nothing
+      4  vessel/60-wind.conf   in effect
+
+    Skipped
+      factory/20-gnss.conf   hidden by its namesake vessel/20-gnss.conf
+      factory/30-imu.conf    hidden by its namesake vessel/30-imu.conf
+      factory/40-log.conf    hidden by its namesake vessel/40-log.conf, a folder, which the loader doesn't enter
+      vessel/40-log.conf     a folder, which the loader doesn't enter
+      factory/50-spare.conf  hidden by its namesake vessel/50-spare.conf
+      factory/60-wind.conf   hidden by its namesake vessel/60-wind.conf
+
+    Final settings
+      wind.port = 3  (vessel/60-wind.conf:1)
+
+    Warnings
+      factory/20-gnss.conf is hidden by vessel/20-gnss.conf, which sets nothing
+      factory/30-imu.conf is hidden by vessel/30-imu.conf, which sets nothing
+      factory/40-log.conf is hidden by vessel/40-log.conf, which sets nothing
+
+    Suggested renames, each taken by itself
+      (--all adds 4 more, for what doesn't look like a fix)
+    """
+  expect_report(files, "factory vessel", 1, report)
+}
+
+test "a broken link that hides settings gets both warnings, and a link to /dev/null none"
+    with scenarios {
+  with_files([("factory/20-gnss.conf", "gnss.mask = 5\n"), ("vessel/notes", "")], () => {
+    file_details.make_symlink("gone", "vessel/20-gnss.conf")
+    expect section("Warnings") == [
+      "factory/20-gnss.conf is hidden by vessel/20-gnss.conf, which sets nothing",
+      "vessel/20-gnss.conf is a broken link, so nothing loads under that name",
+    ]
+
+    io.remove("vessel/20-gnss.conf")
+    file_details.make_symlink("/dev/null", "vessel/20-gnss.conf")
+    expect section("Warnings") == ["(none)"]
+    expect run_command("factory vessel").exit_code == 0
+  })
+}
+
+test "each hidden fragment is told of the highest namesake, before its other warnings"
+    with scenarios {
+  files = [("factory/a.conf", "x = 1"), ("vessel/a.conf", "x = 2\noops"), ("temporary/a.conf", "")]
+  with_files(files, () => {
+    expect section(
+      "Warnings",
+      "{each("--all", "--fix vessel/a.conf")} --key y factory vessel temporary",
+    )
+      == [
+        "factory/a.conf is hidden by temporary/a.conf, which sets nothing",
+        "vessel/a.conf is hidden by temporary/a.conf, which sets nothing",
+        "vessel/a.conf:2 isn't a setting, a heading or a comment, so it's ignored",
+      ]
+  })
+}
+
+test "an unreadable file isn't taken to set nothing, whether it hides or is hidden" with scenarios {
+  with_files([("factory/a.conf", "x = 1"), ("vessel/a.conf", "")], () => {
+    file_details.chmod("factory/a.conf", 0)
+    expect section("Warnings") == ["factory/a.conf is hidden by vessel/a.conf, which sets nothing"]
+
+    file_details.chmod("factory/a.conf", 0o644)
+    file_details.chmod("vessel/a.conf", 0)
+    expect section("Warnings") == ["(none)"]
   })
 }
