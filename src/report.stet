@@ -6,6 +6,7 @@ import ./choice { Choice, has_unmet_value, is_chosen }
 import ./document { Key }
 import ./draft { Command, Refusal }
 import ./fragment { Folder, Fragment, Kind }
+import ./loader
 import ./plan { Loss, Plan }
 import ./proposal { Proposal }
 import ./rename { Change, Rename, is_sound }
@@ -99,7 +100,24 @@ pub fn Report.with_plan(take folders: List<Folder>, take survey: Survey, take it
   }
 }
 
+// The fragment has settings and an accepted name, but all that the loader opens under that name is
+// known to have none, and isn't a link to /dev/null.
+spec fn is_wiped_out(survey: Survey, it: Fragment) -> Bool {
+  not it.document.settings.is_empty()
+    and loader.has_good_name(survey.rules, it.name)
+    and every top in survey.fragments {
+      if top.name == it.name and loader.opens(survey.rules, survey.fragments, top) {
+        top.document.settings.is_empty() and top.kind is not :unreadable(_) | :null_link
+      }
+    }
+}
+
 pub fn Report.needs_attention(self, chosen: Choice) -> Bool {
+  // Settings aren't wiped out with all looking well.
+  claim every it in @survey.fragments {
+    if is_wiped_out(@survey, it) { result }
+  }
+
   not @warnings.is_empty() or match @proposal {
     :suggestions(found) => found.any(it => chosen.is_unmet_in(@survey, it.at))
     :plan(it) => not it.commands.is_empty() or it.losses.any(loss => chosen.has(loss.key))

@@ -47,7 +47,7 @@ PHRASES = [
     "hidden by", "disabled by", "it's also", "partly overridden", "overrides", "this also lets",
     "depends on its name", "starts with a dot", "backup copy", "loads before", "isn't a setting",
     "NUL byte", "--all adds", "has a CR", "replaces that", "nothing loads", "ln -s", ".off2\n",
-    "still loses", "no longer set", "looks like a log",
+    "still loses", "no longer set", "looks like a log", "which sets nothing",
 ]
 REFUSALS = [
     "no such entry", "given twice", "needs a file", "already ignores", "would accept",
@@ -135,6 +135,10 @@ def settings_in(path):
     return document_in(path).settings
 
 
+def has_settings(path):
+    return os.path.isfile(path) and bool(settings_in(path))
+
+
 def describe(path):
     """Returns what an entry is, or None for a file."""
     if os.path.isfile(path):
@@ -180,11 +184,11 @@ class Loader:
         self.rules = rules
         self.paths = [folder + b"/" + name for folder in FOLDERS for name in os.listdir(folder)]
         self.paths.sort(key=os.path.basename)
-        highest = {os.path.basename(path): path for path in self.paths}
+        self.highest = {os.path.basename(path): path for path in self.paths}
 
         self.order, self.reasons, self.values, self.sources = [], {}, {}, {}
         for path in self.paths:
-            reason = self.reason_to_ignore(path, highest[os.path.basename(path)])
+            reason = self.reason_to_ignore(path, self.highest[os.path.basename(path)])
             if reason or describe(path):
                 self.reasons[path] = "; it's also ".join(filter(None, [reason, describe(path)]))
                 self.reasons[path] += "; it looks like a log or other data" * self.is_log(path)
@@ -251,6 +255,9 @@ class Loader:
                        "since names are compared byte by byte")
             yield from text_warnings(path)
         for path, reason in self.reasons.items():
+            if reason.startswith("hidden by") and has_settings(path):
+                if not has_settings(top := self.highest[os.path.basename(path)]):
+                    yield f"{quote(path)} is hidden by {quote(top)}, which sets nothing"
             if path in renamed:
                 yield from text_warnings(path)
             if reason == "a broken link":
