@@ -22,6 +22,8 @@
 12. After a plan, a plain `--plan` has no commands.
 13. Every chosen setting that has a final value is shown, with the same value and source as without
     `--key`. Without `--key`, every setting is chosen.
+14. A readable namesake that sets nothing never hides settings without a warning, unless it links to
+    /dev/null.
 
 ## Other rules that a user would notice
 **Folders**
@@ -66,9 +68,12 @@
   last line that sets the key.
 - A broken link gets a warning if it has an accepted name and no namesake in a higher folder. A loop
   counts as broken, and a link to /dev/null doesn't.
+- A hidden fragment that has a setting gets a warning if the highest namesake sets nothing, as a file
+  of comments, a folder, a pipe or a broken link does. A link to /dev/null or an unreadable namesake
+  causes none. A hidden fragment that's itself unreadable may have a setting, so it gets one.
 - Warnings about loaded fragments come first, in load order, and the others follow in the order of
-  Skipped. One fragment's go: backup, numbers, ignored line, NUL, CR, and then its repeated keys, by
-  the first line that each names.
+  Skipped. One fragment's go: hidden, backup, numbers, ignored line, NUL, CR, and then its repeated
+  keys, by the first line that each names.
 
 **Suggested renames**
 - A neglected fix is any fragment but a log with a value that isn't final. Without `--all`, that

@@ -33,6 +33,8 @@ pub type Report {
   claim every at, _ in @survey.fragments {
     if warnings.is_dead_end(@survey, at) { @warnings.has(:broken_link(at)) }
   }
+  // So has a fragment whose settings are hidden by a namesake that sets nothing.
+  claim every at, _ in @survey.fragments { warnings.tells_hiding(@warnings, @survey, at) }
   // The advice is about this survey, and it's right.
   claim if @proposal is :suggestions(found) { is_all_right(@survey, found) }
   // So is the plan.
@@ -356,6 +358,7 @@ fn Report.warning_line(self, warning: Warning) -> Text {
       "{@path(at)}:{it.first.line} sets {show.name(it.key)} to {show.value(it.first.value)}, "
         + "but line {it.last.line} replaces that with {show.value(it.last.value)}"
     :broken_link(at) => "{@path(at)} is a broken link, so nothing loads under that name"
+    :hidden_by_nothing(at, by) => "{@path(at)} is hidden by {@path(by)}, which sets nothing"
   }
 }
 

@@ -1,6 +1,6 @@
 // Finds what's surprising about the fragments that load, or that look as if they were meant to.
 import ./document { Document, Repeat }
-import ./fragment
+import ./fragment { Fragment }
 import ./loader
 import ./proposal { Proposal, would_load }
 import ./survey { Survey }
@@ -13,6 +13,7 @@ pub type Warning =
   | cr_in_line(at: Size, line: Size)
   | repeated_key(at: Size, Repeat)
   | broken_link(at: Size)
+  | hidden_by_nothing(at: Size, by: Size)  // The namesake that hides it sets nothing.
 
 // The fragment loads, or would if the report were followed.
 pub spec fn text_matters(survey: Survey, proposal: Proposal, at: Size) -> Bool {
@@ -26,13 +27,31 @@ pub spec fn is_dead_end(survey: Survey, at: Size) -> Bool {
     and loader.opens(survey.rules, survey.fragments, survey.fragments[at])
 }
 
+// The fragment has a setting, or may have, and its hider is known to have none.
+pub spec fn is_hidden_by_nothing(survey: Survey, at: Size, by: Size) -> Bool {
+  at < survey.fragments.size
+    and by < survey.fragments.size
+    and survey.verdicts[at] == :hidden(by)
+    and survey.fragments[by].document.settings.is_empty()
+    and survey.fragments[by].kind is not :unreadable(_)
+    and (not survey.fragments[at].document.settings.is_empty()
+      or survey.fragments[at].kind is :unreadable(_))
+}
+
+pub spec fn tells_hiding(warnings: [Warning], survey: Survey, at: Size) -> Bool {
+  every by: Size {
+    if is_hidden_by_nothing(survey, at, by) { warnings.has(:hidden_by_nothing(at, by)) }
+  }
+}
+
 spec fn is_true_of_text(survey: Survey, at: Size, warning: Warning) -> Bool {
   at < survey.fragments.size and match warning {
     :bad_lines(of) => of == at and survey.fragments[at].document.bad_lines.size > 0
     :cut_at_nul(of) => of == at and survey.fragments[at].document.is_cut_at_nul
     :cr_in_line(of, line) => of == at and survey.fragments[at].document.cr_line == line
     :repeated_key(of, repeat) => of == at and survey.fragments[at].document.repeats.has(repeat)
-    :loaded_backup(_) | :misleading_numbers(_, _) | :broken_link(_) => false
+    :loaded_backup(_) | :misleading_numbers(_, _) | :broken_link(_) | :hidden_by_nothing(_, _) =>
+      false
   }
 }
 
@@ -44,6 +63,7 @@ pub spec fn is_founded(survey: Survey, proposal: Proposal, warning: Warning) -> 
     :bad_lines(at) | :cut_at_nul(at) | :cr_in_line(at, _) | :repeated_key(at, _) =>
       text_matters(survey, proposal, at) and is_true_of_text(survey, at, warning)
     :broken_link(at) => is_dead_end(survey, at)
+    :hidden_by_nothing(at, by) => is_hidden_by_nothing(survey, at, by)
   }
 }
 
@@ -59,6 +79,11 @@ pub spec fn tells_trouble(warnings: [Warning], at: Size, document: Document) -> 
 fn is_greater(a: [u8], b: [u8]) -> Bool {
   (left, right) = (a[a.skip(0, "0")..], b[b.skip(0, "0")..])
   (left.size, left) > (right.size, right)
+}
+
+// What couldn't be read isn't taken for empty.
+fn sets_nothing(it: Fragment) -> Bool {
+  it.document.settings.is_empty() and it.kind is not :unreadable(_)
 }
 
 fn about_text(survey: Survey, at: Size) -> List<Warning> {
@@ -92,6 +117,9 @@ pub fn find_all(survey: Survey, backups: Set<Size>, proposal: Proposal) -> List<
   claim every at, _ in survey.fragments {
     if is_dead_end(survey, at) { result.has(:broken_link(at)) }
   }
+
+  // Nor is a namesake that hides settings and has none of its own.
+  claim every at, _ in survey.fragments { tells_hiding(result, survey, at) }
 
   var found = List<Warning>()
   for index, at in survey.order {
@@ -127,7 +155,15 @@ pub fn find_all(survey: Survey, backups: Set<Size>, proposal: Proposal) -> List<
         and if is_dead_end(survey, done) { found.has(:broken_link(done)) }
     }
 
+    invariant every done in skipped[..index] { tells_hiding(found, survey, done) }
+
     it = survey.fragments[at]
+    if survey.verdicts[at] is :hidden(by)
+        and sets_nothing(survey.fragments[by])
+        and not sets_nothing(it) {
+      found.push(:hidden_by_nothing(at, by))
+    }
+
     if to_load.has(at) { found.append(about_text(survey, at)) }
     if it.kind is :broken_link and survey.verdicts[at] is :not_loadable {
       found.push(:broken_link(at))

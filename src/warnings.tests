@@ -40,3 +40,10 @@ test "a broken link gets a warning only where the loader would open it" {
   other = entry(0, "a.conf", each(:null_link, :folder, :special, :unreadable("no")))
   expect find_all(survey_of([other]), Set(), :suggestions([])) == []
 }
+
+test "whatever kind of namesake sets nothing, hiding settings with it gets a warning" {
+  lower = file(0, "a.conf", "x=1")
+  top = each(file(1, "a.conf", "# x=2"), entry(1, "a.conf", each(:folder, :special)))
+  expect find_all(survey_of([lower, top]), Set(), :suggestions([])) == [:hidden_by_nothing(0, 1)]
+  expect find_all(survey_of([entry(0, "a.conf"), top]), Set(), :suggestions([])) == []
+}

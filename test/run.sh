@@ -36,8 +36,11 @@ expect_exit 1 "$PROGRAM" factory vessel temporary
 sed -n '/^Warnings$/,$p' out > rest
 diff - rest << 'END'
 Warnings
+  factory/20-dangling.conf is hidden by vessel/20-dangling.conf, which sets nothing
   vessel/20-dangling.conf is a broken link, so nothing loads under that name
+  factory/30-loop.conf is hidden by vessel/30-loop.conf, which sets nothing
   vessel/30-loop.conf is a broken link, so nothing loads under that name
+  factory/40-pipe.conf is hidden by vessel/40-pipe.conf, which sets nothing
 
 Suggested renames, each taken by itself
   (--all adds 5 more, for what doesn't look like a fix)
@@ -50,8 +53,8 @@ grep -q '^  vessel/60-zero.conf  *a pipe, a socket or a device$' out
 expect_text out 'outside = yes  (vessel/50-outside.conf:1)'
 expect_text out "\$'vessel/70-\\xff\\x1b.conf'  sets nothing"
 
-# With the broken links gone, none of the other odd entries needs attention.
-rm vessel/20-dangling.conf vessel/30-loop.conf
+# With the broken links gone and the pipe hiding nothing, no odd entry needs attention.
+rm vessel/20-dangling.conf vessel/30-loop.conf factory/40-pipe.conf
 expect_exit 0 "$PROGRAM" factory vessel temporary
 
 # A backslash is an ordinary byte in a name.
