@@ -103,6 +103,18 @@ ln -sf ../long/fix.txt "$far/1"
 expect_exit 0 "$PROGRAM" long
 expect_text out 'x = 1  (long/z.conf:1)'
 
+# A surveyed folder isn't retired from inside it, or from below it.
+mkdir -p nested/site.conf/sub
+echo 'a = 1' > nested/50-a.conf
+echo 'a = 2' > nested/site.conf/10-a.conf
+refusal='the plan would rename it, but the way to . goes through it'
+expect_exit 2 env -C nested/site.conf "$PROGRAM" --retire ../site.conf .. .
+expect_text err "fragments: ../site.conf: $refusal"
+test ! -s out
+expect_exit 2 env -C nested/site.conf/sub "$PROGRAM" --retire ../../site.conf ../.. .
+expect_text err "fragments: ../../site.conf: $refusal"
+test ! -s out
+
 expect_exit 2 "$PROGRAM" missing
 expect_text err 'none of these folders exists'
 
