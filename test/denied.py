@@ -131,3 +131,16 @@ for bits in [0, 0o100]:
         expect_no_report("ship/vessel")
 with mode("private", 0):
     expect_no_report("private/temporary")
+
+# A surveyed folder isn't retired from inside it, even if the way down or the way up is denied.
+top = os.getcwd()
+os.makedirs("home/factory/site.conf/locked/inner")
+os.makedirs("home/factory/other.conf")
+os.chdir("home/factory/site.conf/locked/inner")
+ways = {"home": "../../..", "home/factory/site.conf/locked": f"{top}/home/factory"}
+for denied, factory in ways.items():
+    with mode(f"{top}/{denied}", 0):
+        result, lines = survey("--retire", f"{factory}/site.conf", factory, ".")
+        assert (result.returncode, lines) == (2, []) and "goes through it" in result.stderr, result
+        result, lines = survey("--retire", f"{factory}/other.conf", factory, ".")
+        assert result.returncode == 1 and "other.conf.off" in result.stdout, result

@@ -113,6 +113,34 @@ def check_retiring_folder(rng):
         assert run.returncode == 2 and "goes through it" in run.stderr, run
 
 
+def check_retiring_from_anywhere():
+    """A folder is retired just if no surveyed one is in it, wherever the survey is run from."""
+    ship = f"{top}/ship"
+    site, sub = f"{ship}/factory/site.conf", f"{ship}/factory/site.conf/sub.conf"
+    places = [ship, f"{ship}/factory", site, sub, f"{sub}/deep", f"{site}2.conf", f"{ship}/spare"]
+    for place in places:
+        os.mkdir(place)
+    links = [f"{ship}/factory/link.conf", f"{sub}/out"]
+    for link in links:
+        os.symlink(f"{ship}/spare", link)
+    spellings = [os.path.abspath, os.path.relpath, lambda path: f".//{os.path.relpath(path)}/"]
+
+    for start, retiree, folder, spelled in itertools.product(
+            places, [site, sub, f"{site}2.conf", links[0]], [*places, *links, f"{sub}/gone"],
+            spellings):
+        os.chdir(start)
+        parent, name = os.path.split(retiree)
+        path = os.path.join(spelled(parent), name)
+        command = [os.environ["PROGRAM"], "--retire", path, spelled(folder), spelled(parent)]
+        run = subprocess.run(command, capture_output=True, text=True)
+        if f"{folder}/".startswith(f"{retiree}/"):
+            assert (run.returncode, run.stdout) == (2, ""), (start, run)
+            assert f"/{name}: " in run.stderr and "goes through it" in run.stderr, (start, run)
+        else:
+            assert run.returncode == 1 and f"/{name}.off\n" in run.stdout, (start, run)
+    os.chdir(top)
+
+
 def check_too_deep():
     """A chain through a folder that no path can name isn't taken to end there."""
     os.mkdir("vessel")
@@ -133,6 +161,7 @@ def check_too_deep():
 top = os.getcwd()
 check_names()
 check_too_deep()
+check_retiring_from_anywhere()
 runs = [(check_chain, seed) for seed in range(500)]
 runs += [(check_retiring_folder, seed) for seed in range(200)]
 for check, seed in runs:
