@@ -24,6 +24,7 @@
     `--key`. Without `--key`, every setting is chosen.
 14. A readable namesake that sets nothing never hides settings without a warning, unless it links to
     /dev/null.
+15. No plan moves a surveyed folder, wherever it's run from.
 
 ## Other rules that a user would notice
 **Folders**
@@ -98,7 +99,9 @@
 - Rank goes by the present names, and so does what looks like a backup.
 - A link that loops depends on itself.
 - A folder isn't retired if the way from a link, or to a surveyed folder, goes through it. Nor does
-  it get a name that such a way goes through.
+  it get a name that such a way goes through. The way to a relative path includes the real folders
+  from the root down to where its leading `.` and `..` lead. If that real path can't be found, no
+  folder is retired.
 - `ln -s` follows only a rename that would let a namesake load, so not one that uncovers a broken
   link, a folder or another link to /dev/null. It doesn't excuse an unreadable namesake, which the
   loader could open between the two commands.

@@ -306,7 +306,8 @@ pub fn Scan.find_passages(self) -> List<Passage> {
 
   var passages = List<Passage>()
   for folder in @folders {
-    for place in places_passed(@stats, folder.path_to(".")) {
+    above = places_above(@stats, starting_folder(folder.path))
+    for place in places_passed(@stats, folder.path_to(".")) + above {
       passages.push(Passage { path: folder.path, place })
     }
   }
@@ -317,6 +318,40 @@ pub fn Scan.find_passages(self) -> List<Passage> {
   }
 
   passages
+}
+
+// Returns where a path has got to by its first name that isn't . or .., with a slash at the end.
+fn starting_folder(path: [u8]) -> List<u8> {
+  var folder: List<u8> = if path.starts_with("/") { ['/'] } else { ['.', '/'] }
+  for name in path.split('/') {
+    if name == "..".bytes {
+      folder.extend("../")
+    } else if not name.is_empty() and name != ".".bytes {
+      break
+    }
+  }
+
+  folder
+}
+
+// Notes each name in a surveyed folder on the way from the root to `start`. A relative path doesn't
+// mention these, though renaming one moves what it leads to.
+fn places_above(stats: [system.Stat?], start: [u8]) -> List<Place> {
+  real = system.raw_name_bytes(io.real_path(path_of(start)))
+  var places = List<Place>(), down = real[..], up = copy start
+  while down.cut_last('/') is (parent, some(name)) {
+    up.extend("../")
+
+    // A folder that's denied may block the way down from the root, or the way up from the start.
+    for path in [copy down, concat([up, name])] {
+      place = place_of(stats, path) catch io.Error { reason: :denied | :invalid, .. } { none }
+      if place is some(it) { places.push_unique(it) }
+    }
+
+    down = parent
+  }
+
+  places
 }
 
 // Follows a path a name at a time, as Linux does, and notes each name in a surveyed folder that's
