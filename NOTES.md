@@ -1,9 +1,9 @@
 # Notes
 
 ## Open questions about the spec
-- Should `--key` also leave out the changes to other settings, under a suggested rename and in "What
-  the plan changes"? Its ticket says that lines about other settings are left out, but a command would
-  then change a setting unlisted, against SPEC.md and rules 5 and 10. So every change is still listed.
+- Should an unreadable fragment get a warning when a namesake that sets nothing hides it? The ticket
+  asks for one where the hidden fragment "has a setting", which can't be told. It gets one, since
+  staying quiet could break rules 6 and 14.
 
 ## Rules that must always hold
 1. Every fragment is reported once, as loaded or with the true reason that it's skipped.
