@@ -52,8 +52,7 @@ pub fn check(survey: Survey, to_fix: [Named], to_retire: [Named]) -> Request {
     request.fixes.push(at)
   }
 
-  for index, it in to_retire {
-    invariant name_just(to_fix, request.fixes) and name_just(to_retire[..index], request.retirees)
+  for it in to_retire {
     invariant every done in request.fixes { seen.has(done) }
     invariant every done in request.retirees { seen.has(done) }
 

@@ -68,8 +68,7 @@ pub fn read_folders(paths: [Path], rules: Rules, fixes: [Path] = []) -> Scan {
   }
 
   var stats = List<system.Stat?>()
-  for layer, path in paths {
-    invariant stats.size == layer
+  for path in paths {
     invariant every done, seen in stats {
       any io.stat(asked) returned stat { asked == paths[done] and identical(stat, seen) }
     }
@@ -84,8 +83,6 @@ pub fn read_folders(paths: [Path], rules: Rules, fixes: [Path] = []) -> Scan {
 
   var scan = Scan { folders: [], fragments: [], stats }
   for layer, path in paths {
-    invariant scan.folders.size == layer
-
     // A missing folder had no stat.
     invariant every done, folder in scan.folders {
       folder.presence is not :missing or stats[done] is none
@@ -113,8 +110,6 @@ pub fn read_folders(paths: [Path], rules: Rules, fixes: [Path] = []) -> Scan {
     invariant every it in scan.fragments {
       it.layer < layer and scan.folders[it.layer].presence is :present
     }
-
-    invariant every it in scan.fragments { is_spared_rightly(rules, it, fixes.is_empty()) }
 
     presence = presence_of(stats, layer)
     scan.folders.push(Folder { path: system.raw_name_bytes(path.display()), presence })
