@@ -23,6 +23,56 @@ fn expect_report(files: [(Str, Str)], arguments: Str, exit_code: u8, report: Str
   })
 }
 
+fn expect_refusal(arguments: Str, reason: Str) {
+  expect run_command(arguments) == CommandResult { exit_code: 2, stderr: "fragments: {reason}\n" }
+}
+
+// Each override comes from a higher folder, and the files that are skipped were switched off.
+const ship_in_order: [(Str, Str)] = [
+  ("factory/20-gnss.conf", "[gnss]\nmask = 5\nrate = 1\n"),
+  ("vessel/21-ship.conf", "gnss.mask = 15\ngnss.rate = 5\n"),
+  ("temporary/22-trial.conf", "gnss.rate = 10\n"),
+  ("temporary/70-mask.conf.off2", "gnss.mask = 0\n"),
+  ("vessel/40-log.conf.disabled", "log.level = debug\n"),
+]
+
+// One factory fragment overrides another, and the ship overrides a default too.
+const layered_defaults: [(Str, Str)] = [
+  ("factory/10-defaults.conf", "mask = 5\nrate = 1\n"),
+  ("factory/20-model.conf", "rate = 2\n"),
+  ("vessel/50-ship.conf", "mask = 15\n"),
+]
+
+// The default gives one key two values, and a namesake hides it.
+const troubled_hidden_default: [(Str, Str)] = [
+  ("factory/30-imu.conf", "imu.filter = slow\nimu.filter = medium\n"),
+  ("vessel/30-imu.conf", "imu.filter = fast\n"),
+]
+
+// A link to /dev/null disables two namesakes.
+fn with_disabled_log(scene: fn()) {
+  files = [
+    ("factory/40-log.conf", "log.level = info\n"),
+    ("vessel/40-log.conf", "log.level = debug\n"),
+  ]
+  with_files(files, () => {
+    io.make_folders("temporary")
+    file_details.make_symlink("/dev/null", "temporary/40-log.conf")
+    scene()
+  })
+}
+
+const gnss_log = """
+  2027-01-01T00:00:00.000 gnss fix=3 sats=9
+  2027-01-01T00:00:00.100 gnss fix=3 sats=9
+  2027-01-01T00:00:00.200 gnss fix=3 sats=9
+
+  """
+
+const log_note = "it looks like a log or other data"
+
+fn fix_of_size(size: Size) -> Text { "rate = 10\n#".pad_end(size, 'x') }
+
 test "the report gives the order, the reasons and the final settings" with scenarios {
   files = [
     ("factory/20-gnss.conf", "[gnss]\nmask = 5\nrate = 1\n"),
@@ -310,10 +360,6 @@ test "trouble in a file is told before the rename that would switch it on" with 
 }
 
 test "trouble in a hidden default gets no warning while it gets no rename" with scenarios {
-  files = [
-    ("factory/30-imu.conf", "imu.filter = slow\nimu.filter = medium\n"),
-    ("vessel/30-imu.conf", "imu.filter = fast\n"),
-  ]
   report = """
     Folders, lowest priority first
       factory
@@ -334,14 +380,10 @@ test "trouble in a hidden default gets no warning while it gets no rename" with 
     Suggested renames, each taken by itself
       (--all adds 1 more, for what doesn't look like a fix)
     """
-  expect_report(files, "factory vessel", 0, report)
+  expect_report(troubled_hidden_default, "factory vessel", 0, report)
 }
 
 test "trouble in a hidden default gets a warning once --all offers it a rename" with scenarios {
-  files = [
-    ("factory/30-imu.conf", "imu.filter = slow\nimu.filter = medium\n"),
-    ("vessel/30-imu.conf", "imu.filter = fast\n"),
-  ]
   report = """
     Folders, lowest priority first
       factory
@@ -363,7 +405,7 @@ test "trouble in a hidden default gets a warning once --all offers it a rename" 
       mv -i -- factory/30-imu.conf factory/31-imu.conf
           imu.filter changes from fast to medium
     """
-  expect_report(files, "--all factory vessel", 1, report)
+  expect_report(troubled_hidden_default, "--all factory vessel", 1, report)
 }
 
 test "each fragment's warnings are together, and those of loaded ones come first" with scenarios {
@@ -436,13 +478,6 @@ test "a broken link under a name that should load gets a warning" with scenarios
 }
 
 test "folders that are in order get no suggestion" with scenarios {
-  files = [
-    ("factory/20-gnss.conf", "[gnss]\nmask = 5\nrate = 1\n"),
-    ("vessel/21-ship.conf", "gnss.mask = 15\ngnss.rate = 5\n"),
-    ("temporary/22-trial.conf", "gnss.rate = 10\n"),
-    ("temporary/70-mask.conf.off2", "gnss.mask = 0\n"),
-    ("vessel/40-log.conf.disabled", "log.level = debug\n"),
-  ]
   report = """
     Folders, lowest priority first
       factory
@@ -471,19 +506,7 @@ test "folders that are in order get no suggestion" with scenarios {
     Suggested renames, each taken by itself
       (--all adds 4 more, for what doesn't look like a fix)
     """
-  expect_report(files, "factory vessel temporary", 0, report)
-}
-
-fn with_disabled_log(scene: fn()) {
-  files = [
-    ("factory/40-log.conf", "log.level = info\n"),
-    ("vessel/40-log.conf", "log.level = debug\n"),
-  ]
-  with_files(files, () => {
-    io.make_folders("temporary")
-    file_details.make_symlink("/dev/null", "temporary/40-log.conf")
-    scene()
-  })
+  expect_report(ship_in_order, "factory vessel temporary", 0, report)
 }
 
 test "what a link to /dev/null disables gets no suggestion" with scenarios {
@@ -536,13 +559,6 @@ test "a plan moves a fix past the default, and the temporary fix past both" with
 }
 
 test "folders that are in order get an empty plan" with scenarios {
-  files = [
-    ("factory/20-gnss.conf", "[gnss]\nmask = 5\nrate = 1\n"),
-    ("vessel/21-ship.conf", "gnss.mask = 15\ngnss.rate = 5\n"),
-    ("temporary/22-trial.conf", "gnss.rate = 10\n"),
-    ("temporary/70-mask.conf.off2", "gnss.mask = 0\n"),
-    ("vessel/40-log.conf.disabled", "log.level = debug\n"),
-  ]
   report = """
     Folders, lowest priority first
       factory
@@ -574,11 +590,7 @@ test "folders that are in order get an empty plan" with scenarios {
     What the plan changes
       (none)
     """
-  expect_report(files, "--plan factory vessel temporary", 0, report)
-}
-
-fn expect_refusal(arguments: Str, reason: Str) {
-  expect run_command(arguments) == CommandResult { exit_code: 2, stderr: "fragments: {reason}\n" }
+  expect_report(ship_in_order, "--plan factory vessel temporary", 0, report)
 }
 
 test "a plan that would promote a backup is refused" with scenarios {
@@ -1265,11 +1277,6 @@ test "a heading's brackets are counted in pairs" with scenarios {
 }
 
 test "the factory's own layers aren't taken for fixes" with scenarios {
-  files = [
-    ("factory/10-defaults.conf", "mask = 5\nrate = 1\n"),
-    ("factory/20-model.conf", "rate = 2\n"),
-    ("vessel/50-ship.conf", "mask = 15\n"),
-  ]
   report = """
     Folders, lowest priority first
       factory
@@ -1295,15 +1302,10 @@ test "the factory's own layers aren't taken for fixes" with scenarios {
     Suggested renames, each taken by itself
       (--all adds 1 more, for what doesn't look like a fix)
     """
-  expect_report(files, "factory vessel", 0, report)
+  expect_report(layered_defaults, "factory vessel", 0, report)
 }
 
 test "a folder that's surveyed alone has fixes, and no defaults" with scenarios {
-  files = [
-    ("factory/10-defaults.conf", "mask = 5\nrate = 1\n"),
-    ("factory/20-model.conf", "rate = 2\n"),
-    ("vessel/50-ship.conf", "mask = 15\n"),
-  ]
   report = """
     Folders, lowest priority first
       factory
@@ -1327,7 +1329,7 @@ test "a folder that's surveyed alone has fixes, and no defaults" with scenarios 
       mv -i -- factory/10-defaults.conf factory/21-defaults.conf
           rate changes from 2 to 1
     """
-  expect_report(files, "factory", 1, report)
+  expect_report(layered_defaults, "factory", 1, report)
 }
 
 test "a missing folder counts as a second one, and a repeat doesn't" with scenarios {
@@ -1344,15 +1346,7 @@ test "a missing folder counts as a second one, and a repeat doesn't" with scenar
 }
 
 test "a log gets no suggestion, even with --all" with scenarios {
-  files = [
-    ("factory/10-defaults.conf", "mask = 5\nrate = 1\n"),
-    ("factory/20-model.conf", "rate = 2\n"),
-    ("vessel/50-ship.conf", "mask = 15\n"),
-    (
-      "temporary/gnss.log",
-      "2027-01-01T00:00:00.000 gnss fix=3 sats=9\n2027-01-01T00:00:00.100 gnss fix=3 sats=9\n2027-01-01T00:00:00.200 gnss fix=3 sats=9\n",
-    ),
-  ]
+  files = layered_defaults + [("temporary/gnss.log", gnss_log)]
   report = """
     Folders, lowest priority first
       factory
@@ -1389,10 +1383,7 @@ test "a log isn't counted by the hint, and other skipped files are still fixes" 
     ("factory/20-gnss.conf", "gnss.mask = 5\n"),
     ("factory/30-imu.cfg", "imu.filter = slow\n"),
     ("temporary/40-log.txt", "log.level = debug\n"),
-    (
-      "temporary/gnss.log",
-      "2027-01-01T00:00:00.000 gnss fix=3 sats=9\n2027-01-01T00:00:00.100 gnss fix=3 sats=9\n2027-01-01T00:00:00.200 gnss fix=3 sats=9\n",
-    ),
+    ("temporary/gnss.log", gnss_log),
   ]
   report = """
     Folders, lowest priority first
@@ -1452,10 +1443,6 @@ test "a plan makes a log load if --fix names it" with scenarios {
     """
   expect_report(files, "--fix temporary/60-mask.log factory temporary", 1, report)
 }
-
-const log_note = "it looks like a log or other data"
-
-fn fix_of_size(size: Size) -> Text { "rate = 10\n#".pad_end(size, 'x') }
 
 test "a skipped file is taken for a log once it has over 1,000,000 bytes" with scenarios {
   with_files([("temporary/50-rate.txt", fix_of_size(1_000_000))], () => {
