@@ -3,7 +3,7 @@ import file_details
 import io
 import server/scenarios { CommandResult, run_command, write_file }
 
-fn with_files(files: [(Str, Str)], scene: fn()) {
+pub fn with_files(files: [(Str, Str)], scene: fn()) {
   scenarios.run(main, autostart: false, () => {
     for (path, text) in files { write_file(path, text) }
     scene()
@@ -11,13 +11,13 @@ fn with_files(files: [(Str, Str)], scene: fn()) {
 }
 
 // Runs a command, and returns the lines under one title of its report.
-fn section(title: Str, arguments: Str = "factory vessel") -> List<Text> {
+pub fn section(title: Str, arguments: Str = "factory vessel") -> List<Text> {
   report = run_command(arguments).stdout
   part = report.split_text("\n\n").first_where(it => it.starts_with(title)) else return []
   part.lines()[1..].map(line => "{line.trim_prefix("  ")}")
 }
 
-fn expect_report(files: [(Str, Str)], arguments: Str, exit_code: u8, report: Str) {
+pub fn expect_report(files: [(Str, Str)], arguments: Str, exit_code: u8, report: Str) {
   with_files(files, () => {
     expect run_command(arguments) == CommandResult { exit_code, stdout: "{report}\n" }
   })
@@ -73,42 +73,6 @@ const log_note = "it looks like a log or other data"
 
 fn fix_of_size(size: Size) -> Text { "rate = 10\n#".pad_end(size, 'x') }
 
-test "the report gives the order, the reasons and the final settings" with scenarios {
-  files = [
-    ("factory/20-gnss.conf", "[gnss]\nmask = 5\nrate = 1\n"),
-    ("factory/30-imu.conf", "imu.filter = slow\n"),
-    ("factory/40-log.conf", "log.level = debug\n"),
-    ("vessel/100-mask.conf", "gnss.mask = 15\n"),
-    ("vessel/30-imu.conf", "imu.filter = fast\n"),
-    ("vessel/50-rate.conf.txt", "gnss.rate = 10\n"),
-    ("vessel/.60-test.conf", ""),
-  ]
-  with_files(files, () => {
-    file_details.make_symlink("/dev/null", "vessel/40-log.conf")
-    arguments = "factory vessel/ temporary"
-    expect section("Folders", arguments)
-      == ["factory", "vessel/", "temporary (missing, so it counts as empty)"]
-    expect section("Loaded", arguments) == [
-      "1  vessel/100-mask.conf  overridden by factory/20-gnss.conf",
-      "2  factory/20-gnss.conf  in effect",
-      "3  vessel/30-imu.conf    in effect",
-    ]
-    expect section("Skipped", arguments) == [
-      "vessel/.60-test.conf     starts with a dot",
-      "factory/30-imu.conf      hidden by its namesake vessel/30-imu.conf",
-      "factory/40-log.conf      disabled by vessel/40-log.conf, a link to /dev/null",
-      "vessel/40-log.conf       a link to /dev/null",
-      "vessel/50-rate.conf.txt  doesn't end in .conf",
-    ]
-    expect section("Final settings", arguments) == [
-      "gnss.mask = 5  (factory/20-gnss.conf:2)",
-      "    overrides 15  (vessel/100-mask.conf:1)",
-      "gnss.rate = 1  (factory/20-gnss.conf:3)",
-      "imu.filter = fast  (vessel/30-imu.conf:1)",
-    ]
-  })
-}
-
 test "warnings are printed, and make the exit code 1" with scenarios {
   files = [
     ("factory/100-a.conf", "x = 1\nx 2\ny 3\n"),
@@ -132,18 +96,6 @@ test "a fix whose lines end in CR alone gets a warning" with scenarios {
     expect section("Warnings", "temporary")
       == ["temporary/60-fix.conf:1 has a CR in the middle, which doesn't end a line"]
     expect run_command("temporary").exit_code == 1
-  })
-}
-
-test "no list is cut short" with scenarios {
-  with_files([], () => {
-    for number in 100..150 {
-      write_file("etc/{number}.old.conf", "key{number} = 1")
-      write_file("etc/{number}.txt", "other{number} = 1")
-    }
-
-    expect section(each("Loaded", "Skipped", "Final settings", "Warnings"), "etc").size == 50
-    expect section("Suggested", "etc").size == 100
   })
 }
 
@@ -180,34 +132,6 @@ test "the options give the loader's rules" with scenarios {
       == ["1  etc/.a.cfg  sets nothing", "2  etc/b.ini   sets nothing"]
     expect section("Skipped", arguments) == ["etc/c.conf  doesn't end in .cfg or .ini"]
     expect section("Skipped", "--ending= etc") == ["etc/.a.cfg  starts with a dot"]
-  })
-}
-
-test "an unreadable fragment makes the settings uncertain, if the loader opens it" with scenarios {
-  with_files([("etc/a.conf", "x=1"), ("etc/b.txt", "x=2")], () => {
-    file_details.chmod("etc/b.txt", 0)
-    expect run_command("etc").exit_code == 0
-    expect section("Skipped", "etc")
-      == ["etc/b.txt  doesn't end in .conf; it's also unreadable (access is denied)"]
-
-    file_details.chmod("etc/a.conf", 0)
-    result = run_command("etc")
-    expect result.exit_code == 2
-    expect result.stderr == "fragments: a fragment couldn't be read\n"
-    expect result.stdout.contains("etc/a.conf  unreadable (access is denied)")
-    expect result.stdout.contains("Final settings (UNCERTAIN")
-  })
-}
-
-test "the report says why a folder counts once, and why a fix gets no name" with scenarios {
-  rival = "z".repeat(250) + ".conf"
-  with_files([("vessel/a.conf", "x=1"), ("vessel/{rival}", "x=2")], () => {
-    file_details.make_symlink("vessel", "factory")
-    expect section("Folders") == ["factory (the same folder as vessel, below)", "vessel"]
-    expect section("Suggested") == [
-      "vessel/a.conf doesn't take effect, but no rename is suggested: "
-        + "no name that's short enough was found",
-    ]
   })
 }
 
@@ -1210,70 +1134,6 @@ test "a plan keeps its commands, changes and refusals, whatever is chosen" with 
         + "Give it to --fix or --retire",
     )
   })
-}
-
-test "a heading with a comment that ends in a bracket is an ignored line" with scenarios {
-  files = [
-    ("factory/20-antenna.conf", "[antenna]\nheight = 0\n"),
-    ("vessel/50-ship.conf", "[antenna]  # height in [m]\nheight = 31.5\n"),
-  ]
-  report = """
-    Folders, lowest priority first
-      factory
-      vessel
-
-    Loaded, in order
-      1  factory/20-antenna.conf  in effect
-      2  vessel/50-ship.conf      in effect
-
-    Skipped
-      (none)
-
-    Final settings
-      antenna.height = 0  (factory/20-antenna.conf:2)
-      height = 31.5  (vessel/50-ship.conf:2)
-
-    Warnings
-      vessel/50-ship.conf:1 isn't a setting, a heading or a comment, so it's ignored
-
-    Suggested renames, each taken by itself
-      (none)
-    """
-  expect_report(files, "factory vessel", 1, report)
-}
-
-test "a heading's brackets are counted in pairs" with scenarios {
-  files = [
-    ("factory/20-port.conf", "[port[0]]\nbaud = 4800\n"),
-    (
-      "vessel/50-ship.conf.txt",
-      "[port[0]]\nbaud = 9600\n[gnss] offset = [1, 2]\npins = [2, 3]\n[imu # rate in [Hz]\nrate = 50\n",
-    ),
-  ]
-  report = """
-    Folders, lowest priority first
-      factory
-      vessel
-
-    Loaded, in order
-      1  factory/20-port.conf  in effect
-
-    Skipped
-      vessel/50-ship.conf.txt  doesn't end in .conf
-
-    Final settings
-      'port[0].baud' = 4800  (factory/20-port.conf:2)
-
-    Warnings
-      vessel/50-ship.conf.txt:3 isn't a setting, a heading or a comment, so it's ignored, like 1 other
-
-    Suggested renames, each taken by itself
-      mv -i -- vessel/50-ship.conf.txt vessel/50-ship.conf
-          'port[0].baud' changes from 4800 to 9600
-          'port[0].pins' is set to [2, 3]
-          'port[0].rate' is set to 50
-    """
-  expect_report(files, "factory vessel", 1, report)
 }
 
 test "the factory's own layers aren't taken for fixes" with scenarios {

@@ -1,0 +1,80 @@
+// What loads and in what order, why the rest is skipped, and the final settings.
+import file_details
+import server/scenarios { run_command, write_file }
+import ../main { section, with_files }
+
+test "the report gives the order, the reasons and the final settings" with scenarios {
+  files = [
+    ("factory/20-gnss.conf", "[gnss]\nmask = 5\nrate = 1\n"),
+    ("factory/30-imu.conf", "imu.filter = slow\n"),
+    ("factory/40-log.conf", "log.level = debug\n"),
+    ("vessel/100-mask.conf", "gnss.mask = 15\n"),
+    ("vessel/30-imu.conf", "imu.filter = fast\n"),
+    ("vessel/50-rate.conf.txt", "gnss.rate = 10\n"),
+    ("vessel/.60-test.conf", ""),
+  ]
+  with_files(files, () => {
+    file_details.make_symlink("/dev/null", "vessel/40-log.conf")
+    arguments = "factory vessel/ temporary"
+    expect section("Folders", arguments)
+      == ["factory", "vessel/", "temporary (missing, so it counts as empty)"]
+    expect section("Loaded", arguments) == [
+      "1  vessel/100-mask.conf  overridden by factory/20-gnss.conf",
+      "2  factory/20-gnss.conf  in effect",
+      "3  vessel/30-imu.conf    in effect",
+    ]
+    expect section("Skipped", arguments) == [
+      "vessel/.60-test.conf     starts with a dot",
+      "factory/30-imu.conf      hidden by its namesake vessel/30-imu.conf",
+      "factory/40-log.conf      disabled by vessel/40-log.conf, a link to /dev/null",
+      "vessel/40-log.conf       a link to /dev/null",
+      "vessel/50-rate.conf.txt  doesn't end in .conf",
+    ]
+    expect section("Final settings", arguments) == [
+      "gnss.mask = 5  (factory/20-gnss.conf:2)",
+      "    overrides 15  (vessel/100-mask.conf:1)",
+      "gnss.rate = 1  (factory/20-gnss.conf:3)",
+      "imu.filter = fast  (vessel/30-imu.conf:1)",
+    ]
+  })
+}
+
+test "no list is cut short" with scenarios {
+  with_files([], () => {
+    for number in 100..150 {
+      write_file("etc/{number}.old.conf", "key{number} = 1")
+      write_file("etc/{number}.txt", "other{number} = 1")
+    }
+
+    expect section(each("Loaded", "Skipped", "Final settings", "Warnings"), "etc").size == 50
+    expect section("Suggested", "etc").size == 100
+  })
+}
+
+test "the report says why a folder counts once, and why a fix gets no name" with scenarios {
+  rival = "z".repeat(250) + ".conf"
+  with_files([("vessel/a.conf", "x=1"), ("vessel/{rival}", "x=2")], () => {
+    file_details.make_symlink("vessel", "factory")
+    expect section("Folders") == ["factory (the same folder as vessel, below)", "vessel"]
+    expect section("Suggested") == [
+      "vessel/a.conf doesn't take effect, but no rename is suggested: "
+        + "no name that's short enough was found",
+    ]
+  })
+}
+
+test "an unreadable fragment makes the settings uncertain, if the loader opens it" with scenarios {
+  with_files([("etc/a.conf", "x=1"), ("etc/b.txt", "x=2")], () => {
+    file_details.chmod("etc/b.txt", 0)
+    expect run_command("etc").exit_code == 0
+    expect section("Skipped", "etc")
+      == ["etc/b.txt  doesn't end in .conf; it's also unreadable (access is denied)"]
+
+    file_details.chmod("etc/a.conf", 0)
+    result = run_command("etc")
+    expect result.exit_code == 2
+    expect result.stderr == "fragments: a fragment couldn't be read\n"
+    expect result.stdout.contains("etc/a.conf  unreadable (access is denied)")
+    expect result.stdout.contains("Final settings (UNCERTAIN")
+  })
+}
