@@ -67,12 +67,49 @@ test "the options give the loader's rules" with scenarios {
   })
 }
 
+test "the loader's rules go for the settings and the suggestions too" with scenarios {
+  files = [
+    ("vessel/.10-base.cfg", "rate = 1\n"),
+    ("vessel/20-trace.log", "trace = on\n"),
+    ("vessel/30-rate.conf", "rate = 10\n"),
+  ]
+  report = """
+    Folders, lowest priority first
+      vessel
+
+    Loaded, in order
+      1  vessel/.10-base.cfg  in effect
+      2  vessel/20-trace.log  in effect
+
+    Skipped
+      vessel/30-rate.conf  doesn't end in .cfg or .log
+
+    Final settings
+      rate = 1  (vessel/.10-base.cfg:1)
+      trace = on  (vessel/20-trace.log:1)
+
+    Warnings
+      (none)
+
+    Suggested renames, each taken by itself
+      mv -i -- vessel/30-rate.conf vessel/30-rate.cfg
+          rate changes from 1 to 10
+    """
+  expect_report(files, "--ending .cfg -e .log --dotfiles vessel", 1, report)
+}
+
 test "a mistake on the command line gives no report" with scenarios {
   with_files([("etc/a.conf", "")], () => {
     expect run_command("nowhere")
       == CommandResult { exit_code: 2, stderr: "fragments: none of these folders exists\n" }
     result = run_command(each("", "etc/a.conf", "--ending a/b etc"))
     expect result.exit_code == 2 and result.stdout == ""
+  })
+}
+
+test "there's no report if every folder is misspelled" with scenarios {
+  with_files([("factory/20-gnss.conf", "gnss.mask = 5\n")], () => {
+    expect_refusal("factroy vesel", "none of these folders exists")
   })
 }
 

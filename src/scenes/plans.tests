@@ -252,6 +252,35 @@ test "a folder can be retired, with a slash after its name" with scenarios {
   })
 }
 
+test "retiring a folder lets the namesake that it hid load" with scenarios {
+  files = [("factory/20-gnss.conf", "gnss.mask = 5\n"), ("vessel/20-gnss.conf/notes", "")]
+  report = """
+    Folders, lowest priority first
+      factory
+      vessel
+
+    Loaded, in order
+      (none)
+
+    Skipped
+      factory/20-gnss.conf  hidden by its namesake vessel/20-gnss.conf, a folder, which the loader doesn't enter
+      vessel/20-gnss.conf   a folder, which the loader doesn't enter
+
+    Final settings
+      (none)
+
+    Warnings
+      factory/20-gnss.conf is hidden by vessel/20-gnss.conf, which sets nothing
+
+    Plan, to run in this order
+      mv -i -- vessel/20-gnss.conf vessel/20-gnss.conf.off
+
+    What the plan changes
+      gnss.mask is set to 5
+    """
+  expect_report(files, "--retire vessel/20-gnss.conf/ factory vessel", 1, report)
+}
+
 test "a retired folder brings no link and no missing folder to life" with scenarios {
   with_files([("etc/a.conf/b.conf", "x=1")], () => {
     file_details.make_symlink("a.conf.off/b.conf", "etc/b.conf")

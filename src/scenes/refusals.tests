@@ -102,6 +102,17 @@ test "a folder isn't retired if a link goes through it" with scenarios {
   })
 }
 
+test "a surveyed folder isn't retired" with scenarios {
+  files = [("factory/50-a.conf", "a = 1\n"), ("factory/site.conf/10-a.conf", "a = 2\n")]
+  with_files(files, () => {
+    expect_refusal(
+      "--retire factory/site.conf factory factory/site.conf",
+      "factory/site.conf: the plan would rename it, "
+        + "but the way to factory/site.conf goes through it",
+    )
+  })
+}
+
 test "a folder isn't retired if a surveyed folder is reached through it" with scenarios {
   with_files([("etc/a.conf/b.conf", "x=1")], () => {
     file_details.make_symlink("etc/a.conf", "shortcut")

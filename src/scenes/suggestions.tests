@@ -31,6 +31,44 @@ test "a suggested rename is a command, with the settings that it would change" w
   })
 }
 
+test "a fix in a folder that is given twice is renamed at its higher priority" with scenarios {
+  files = [
+    ("factory/10-gnss.conf", "mask = 5\nsbas = off\n"),
+    ("factory/20-model.conf", "rate = 1\n"),
+    ("vessel/10-gnss.conf", "mask = 5\nrate = 10\n"),
+  ]
+  report = """
+    Folders, lowest priority first
+      ./vessel (the same folder as vessel, below)
+      factory
+      vessel
+      temporary (missing, so it counts as empty)
+
+    Loaded, in order
+      1  vessel/10-gnss.conf    partly overridden by factory/20-model.conf
+      2  factory/20-model.conf  in effect
+
+    Skipped
+      factory/10-gnss.conf  hidden by its namesake vessel/10-gnss.conf
+
+    Final settings
+      mask = 5  (vessel/10-gnss.conf:1)
+      rate = 1  (factory/20-model.conf:1)
+          overrides 10  (vessel/10-gnss.conf:2)
+
+    Warnings
+      (none)
+
+    Suggested renames, each taken by itself
+      mv -i -- vessel/10-gnss.conf vessel/21-gnss.conf
+          (this also lets factory/10-gnss.conf load, which the old name hides)
+          rate changes from 1 to 10
+          sbas is set to off
+      (--all adds 1 more, for what doesn't look like a fix)
+    """
+  expect_report(files, "./vessel factory vessel temporary", 1, report)
+}
+
 test "folders that are in order get no suggestion" with scenarios {
   report = """
     Folders, lowest priority first

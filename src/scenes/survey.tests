@@ -1,7 +1,7 @@
 // What loads and in what order, why the rest is skipped, and the final settings.
 import file_details
 import server/scenarios { run_command, write_file }
-import ../main { section, with_files }
+import ../main { expect_report, section, with_files }
 
 test "the report gives the order, the reasons and the final settings" with scenarios {
   files = [
@@ -37,6 +37,78 @@ test "the report gives the order, the reasons and the final settings" with scena
       "imu.filter = fast  (vessel/30-imu.conf:1)",
     ]
   })
+}
+
+test "names load in byte order, so 100 is before 20 and Z is before a" with scenarios {
+  files = [
+    ("factory/20-gnss.conf", "gnss.mask = 5\n"),
+    ("factory/a-log.conf", "log.level = info\n"),
+    ("vessel/100-mask.conf", "gnss.mask = 15\n"),
+    ("vessel/Z-log.conf", "log.level = debug\n"),
+  ]
+  report = """
+    Folders, lowest priority first
+      factory
+      vessel
+
+    Loaded, in order
+      1  vessel/100-mask.conf  overridden by factory/20-gnss.conf
+      2  factory/20-gnss.conf  in effect
+      3  vessel/Z-log.conf     overridden by factory/a-log.conf
+      4  factory/a-log.conf    in effect
+
+    Skipped
+      (none)
+
+    Final settings
+      gnss.mask = 5  (factory/20-gnss.conf:1)
+          overrides 15  (vessel/100-mask.conf:1)
+      log.level = info  (factory/a-log.conf:1)
+          overrides debug  (vessel/Z-log.conf:1)
+
+    Warnings
+      vessel/100-mask.conf loads before factory/20-gnss.conf, since names are compared byte by byte
+
+    Suggested renames, each taken by itself
+      mv -i -- vessel/100-mask.conf vessel/21-mask.conf
+          gnss.mask changes from 5 to 15
+      mv -i -- vessel/Z-log.conf vessel/zz-Z-log.conf
+          log.level changes from info to debug
+    """
+  expect_report(files, "factory vessel", 1, report)
+}
+
+test "odd names, keys and values are spelled as bash reads them" with scenarios {
+  files = [
+    ("vessel/.40-rate.conf", "rate = 10\n"),
+    ("vessel/50-sjø.conf", "\u{feff}ship name =\r\nmask = 5 # low\r\n"),
+    ("vessel/60-fix.conf ", "mask = 15\n"),
+  ]
+  report = """
+    Folders, lowest priority first
+      vessel
+
+    Loaded, in order
+      1  $'vessel/50-sj\\xc3\\xb8.conf'  in effect
+
+    Skipped
+      vessel/.40-rate.conf   starts with a dot
+      'vessel/60-fix.conf '  doesn't end in .conf
+
+    Final settings
+      mask = 5 # low  ($'vessel/50-sj\\xc3\\xb8.conf':2)
+      'ship name' = ''  ($'vessel/50-sj\\xc3\\xb8.conf':1)
+
+    Warnings
+      (none)
+
+    Suggested renames, each taken by itself
+      mv -i -- vessel/.40-rate.conf vessel/40-rate.conf
+          rate is set to 10
+      mv -i -- 'vessel/60-fix.conf ' vessel/60-fix.conf
+          mask changes from 5 # low to 15
+    """
+  expect_report(files, "vessel", 1, report)
 }
 
 test "no list is cut short" with scenarios {

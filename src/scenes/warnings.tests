@@ -21,6 +21,38 @@ test "warnings are printed, and make the exit code 1" with scenarios {
   })
 }
 
+test "a dated copy that loads gets a warning, and so does a NUL in its original" with scenarios {
+  files = [
+    ("vessel/30-imu-20261201.conf", "filter = slow\nheater = on\n"),
+    ("vessel/30-imu.conf", "filter = fast\n\0rate = 200\n"),
+    ("vessel/30-imu.conf.bak", "filter = raw\n"),
+  ]
+  report = """
+    Folders, lowest priority first
+      vessel
+
+    Loaded, in order
+      1  vessel/30-imu-20261201.conf  partly overridden by vessel/30-imu.conf
+      2  vessel/30-imu.conf           in effect
+
+    Skipped
+      vessel/30-imu.conf.bak  doesn't end in .conf
+
+    Final settings
+      filter = fast  (vessel/30-imu.conf:1)
+          overrides slow  (vessel/30-imu-20261201.conf:1)
+      heater = on  (vessel/30-imu-20261201.conf:2)
+
+    Warnings
+      vessel/30-imu-20261201.conf looks like a backup copy, but it loads, and has the last word on heater
+      vessel/30-imu.conf is only read up to a NUL byte. It may be damaged, or in UTF-16
+
+    Suggested renames, each taken by itself
+      (--all adds 2 more, for what doesn't look like a fix)
+    """
+  expect_report(files, "vessel", 1, report)
+}
+
 test "a broken link under a name that should load gets a warning" with scenarios {
   with_files([("factory/20-gnss.conf", "gnss.mask = 5\n")], () => {
     io.make_folders("vessel")
