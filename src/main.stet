@@ -14,7 +14,7 @@ import ./loader { Rules }
 import ./plan { Plan }
 import ./report { Report }
 import ./request { BadPath }
-import ./scan { Scan }
+import ./disk/scan { Scan }
 import ./survey { Survey }
 
 // Shows which configuration fragments load, in what order, and why the others don't.

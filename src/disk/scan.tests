@@ -1,5 +1,5 @@
 import system { FakeDisk }
-import ./helpers { conf }
+import ../helpers { conf }
 
 with Fs, Disk, FileInfo, FileControl = FakeDisk.new()
 

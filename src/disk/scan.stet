@@ -1,22 +1,17 @@
-// Reads the configuration folders from the disk. No other module touches files.
+// Reads the configuration folders from the disk. Only the modules in this folder touch files.
 import file_details
 import io
 import system
 import unix
-import ./document { Document }
-import ./fragment { Folder, Fragment, Kind, Name, Passage, Place, Presence }
-import ./loader { Rules }
-import ./request { Named }
+import ../document { Document }
+import ../fragment { Folder, Fragment, Kind, Passage, Place, Presence }
+import ../loader { Rules }
+import ../request { Named }
+import ./layers { Layers }
 
-const max_link_hops = 40         // Linux gives up after this many.
-const max_path_bytes = 4093      // Linux allows 4,095, and a folder may need "/." added.
 const max_fix_bytes = 1_000_000  // A larger file is taken for a log, if its name is ignored.
 
-pub data Scan {
-  folders: List<Folder>,
-  fragments: List<Fragment>,
-  stats: List<system.Stat?>,  // These tell the folders from others, however they're spelled.
-}
+pub data Scan { folders: List<Folder>, fragments: List<Fragment>, layers: Layers }
 
 // Reads the folders, which are given with the lowest priority first. It fails if one can't be
 // listed, since any name in it could hide another. An entry that can't be read is kept, as such.
@@ -67,25 +62,18 @@ pub fn read_folders(paths: [Path], rules: Rules, fixes: [Path] = []) -> Scan {
     every it in result.fragments { is_spared_rightly(rules, it, fixes.is_empty()) }
   }
 
-  var stats = List<system.Stat?>()
-  for path in paths {
-    invariant every done, seen in stats {
-      any io.stat(asked) returned stat { asked == paths[done] and identical(stat, seen) }
-    }
-
-    stats.push(io.stat(path))
-  }
+  layers = Layers(paths)
 
   // If a fix's folder can't be reached, find_entry reports that.
   wanted = fixes.filter_map(path => {
-    place_of(stats, system.raw_name_bytes(path.display())) catch _ { none }
+    layers.place_of(system.raw_name_bytes(path.display())) catch _ { none }
   })
 
-  var scan = Scan { folders: [], fragments: [], stats }
+  var scan = Scan { folders: [], fragments: [], layers }
   for layer, path in paths {
     // A missing folder had no stat.
     invariant every done, folder in scan.folders {
-      folder.presence is not :missing or stats[done] is none
+      folder.presence is not :missing or layers.stats[done] is none
     }
 
     // The entries of earlier folders are kept.
@@ -99,9 +87,9 @@ pub fn read_folders(paths: [Path], rules: Rules, fixes: [Path] = []) -> Scan {
     // A repeat has the stat of a later folder.
     invariant every done, folder in scan.folders {
       if folder.presence is :same_as(other) {
-        done < other < stats.size
-          and stats[done] is some(a)
-          and stats[other] is some(b)
+        done < other < layers.stats.size
+          and layers.stats[done] is some(a)
+          and layers.stats[other] is some(b)
           and b.is_same_file(a)
       }
     }
@@ -111,10 +99,10 @@ pub fn read_folders(paths: [Path], rules: Rules, fixes: [Path] = []) -> Scan {
       it.layer < layer and scan.folders[it.layer].presence is :present
     }
 
-    presence = presence_of(stats, layer)
+    presence = presence_of(layers, layer)
     scan.folders.push(Folder { path: system.raw_name_bytes(path.display()), presence })
     if presence is :present {
-      scan.fragments.append(read_folder(stats, layer, path, rules, wanted))
+      scan.fragments.append(read_folder(layers, layer, path, rules, wanted))
     }
   }
 
@@ -138,7 +126,7 @@ pub spec fn is_spared_rightly(rules: Rules, it: Fragment, has_no_fixes: Bool) ->
 }
 
 fn read_folder(
-  stats: [system.Stat?],
+  layers: Layers,
   layer: Size,
   path: Path,
   rules: Rules,
@@ -157,30 +145,26 @@ fn read_folder(
     every it in result { is_spared_rightly(rules, it, fixes.is_empty()) }
   }
 
-  io.list_names(path).map(name => read_entry(stats, layer, path, name, rules, fixes))
+  io.list_names(path).map(name => read_entry(layers, layer, path, name, rules, fixes))
 }
 
 // A folder that's given twice, perhaps through a link, counts only at its highest priority.
-fn presence_of(stats: [system.Stat?], layer: Size) -> Presence {
-  require layer < stats.size
-  claim (result is :missing) == (stats[layer] is none)
+fn presence_of(layers: Layers, layer: Size) -> Presence {
+  require layer < layers.stats.size
+  claim (result is :missing) == (layers.stats[layer] is none)
   claim if result is :same_as(other) {
     other > layer
-      and stats[other] is some(top)
-      and stats[layer] is some(own)
+      and layers.stats[other] is some(top)
+      and layers.stats[layer] is some(own)
       and top.is_same_file(own)
   }
 
-  stat = stats[layer] else return :missing
-  if layer_of(stats, stat) is some(top) and top > layer { :same_as(top) } else { :present }
-}
-
-fn layer_of(stats: [system.Stat?], folder: system.Stat) -> Size? {
-  stats.find_last_where(stat => stat is some(it) and it.is_same_file(folder))
+  stat = layers.stats[layer] else return :missing
+  if layers.find(stat) is some(top) and top > layer { :same_as(top) } else { :present }
 }
 
 fn read_entry(
-  stats: [system.Stat?],
+  layers: Layers,
   layer: Size,
   folder: Path,
   name: Str,
@@ -210,7 +194,7 @@ fn read_entry(
     found.kind = kind_at(path)
     found.is_log =
       found.kind is :file and not rules.accepts(found.name) and looks_like_log(found.name, path)
-    follow_links(stats, path, edit found.leads_to) catch e {
+    layers.note_link_targets(path, edit found.leads_to) catch e {
       // The way from a broken link may end in a loop.
       if found.kind is not :broken_link or e.reason is not :invalid { fail e }
     }
@@ -257,33 +241,13 @@ fn kind_of(metadata: unix.Metadata) -> Kind {
   }
 }
 
-// Follows a chain of links one at a time, and notes each name in a surveyed folder on the way.
-// Renaming a fragment from or to such a name would change where the link leads.
-fn follow_links(stats: [system.Stat?], start: Path, edit places: List<Place>) {
-  var path = system.raw_name_bytes(start.display())
-  for _ in 0..max_link_hops {
-    link = path_of(path)
-    if file_details.metadata(link, follow: false)?.kind != :link { return }
-
-    path = path_to(file_details.link_target(link), from: folder_part(path)) else return
-    if place_of(stats, path) is some(place) { places.push_unique(place) }
-  }
-}
-
-// Returns none if the path's last name isn't in a surveyed folder.
-fn place_of(stats: [system.Stat?], path: [u8]) -> Place? {
-  folder = folder_part(path)
-  stat = try io.stat(path_of(concat([folder, "."])))
-  Place { layer: try layer_of(stats, stat), name: path[folder.size..] }
-}
-
 // Finds the entry that a path names. Its last name isn't followed, even if it's a link.
 pub fn Scan.find_entry(self, path: Path) -> Named {
   claim if succeeds and result.at is some(at) { at < @fragments.size }
 
   typed = system.raw_name_bytes(path.display())
   bare = typed.strip_suffix("/") else typed  // A shell completes a folder's name with a slash.
-  place = place_of(@stats, bare) catch e { fail io.error(path, e.reason) }
+  place = @layers.place_of(bare) catch e { fail io.error(path, e.reason) }
   at = @fragments.find_where(it => {
     place is some(named)
       and it.layer == named.layer
@@ -301,123 +265,19 @@ pub fn Scan.find_passages(self) -> List<Passage> {
 
   var passages = List<Passage>()
   for folder in @folders {
-    above = places_above(@stats, starting_folder(folder.path))
-    for place in places_passed(@stats, folder.path_to(".")) + above {
+    above = @layers.places_above(folder.path)
+    for place in @layers.places_passed(folder.path_to(".")) + above {
       passages.push(Passage { path: folder.path, place })
     }
   }
 
   for it in @fragments {
     path = @folders[it.layer].path_to(it.name)
-    for place in places_passed(@stats, path) { passages.push(Passage { path, place }) }
+    for place in @layers.places_passed(path) { passages.push(Passage { path, place }) }
   }
 
   passages
 }
-
-// Returns where a path has got to by its first name that isn't . or .., with a slash at the end.
-fn starting_folder(path: [u8]) -> List<u8> {
-  var folder: List<u8> = if path.starts_with("/") { ['/'] } else { ['.', '/'] }
-  for name in path.split('/') {
-    if name == "..".bytes {
-      folder.extend("../")
-    } else if not name.is_empty() and name != ".".bytes {
-      break
-    }
-  }
-
-  folder
-}
-
-// Notes each name in a surveyed folder on the way from the root to `start`. A relative path doesn't
-// mention these, though renaming one moves what it leads to.
-fn places_above(stats: [system.Stat?], start: [u8]) -> List<Place> {
-  real = system.raw_name_bytes(io.real_path(path_of(start)))
-  var places = List<Place>(), down = real[..], up = copy start
-  while down.cut_last('/') is (parent, some(name)) {
-    up.extend("../")
-
-    // A folder that's denied may block the way down from the root, or the way up from the start.
-    for path in [copy down, concat([up, name])] {
-      place = place_of(stats, path) catch io.Error { reason: :denied | :invalid, .. } { none }
-      if place is some(it) { places.push_unique(it) }
-    }
-
-    down = parent
-  }
-
-  places
-}
-
-// Follows a path a name at a time, as Linux does, and notes each name in a surveyed folder that's
-// used as a folder, even if it's missing.
-fn places_passed(stats: [system.Stat?], start: [u8]) -> List<Place> {
-  var places = List<Place>(), folder: List<u8> = [], ahead = List<Name>(), hops = 0
-  turn_to(start, edit folder, edit ahead)
-  while ahead.pop() is some(name) {
-    path = path_to(name, from: folder) else break
-    own = {
-      if not ahead.is_empty() and place_of(stats, path) is some(place) { places.push(place) }
-      file_details.metadata(path_of(path), follow: false)
-    } catch io.Error { reason: :denied | :invalid, .. } {
-      none  // The way can go no further.
-    }
-
-    if own?.kind == :folder {
-      folder = concat([path, "/"])
-    } else if own?.kind == :link and hops < max_link_hops {
-      hops += 1
-      turn_to(file_details.link_target(path_of(path)), edit folder, edit ahead)
-    } else {
-      break
-    }
-  }
-
-  places
-}
-
-// Puts a path's names on the stack of those that are still to be followed from `folder`.
-fn turn_to(path: [u8], edit folder: List<u8>, edit ahead: List<Name>) {
-  if path.starts_with("/") { folder = ['/'] }
-  for name in reverse path.split('/').list() {
-    ahead.push(if name.is_empty() { ['.'] } else { name })
-  }
-}
-
-// Returns a path to a link's target. The targets in a chain can add up to more than a path may
-// hold, and then the part so far is replaced with its real path. Returns none if that part is
-// missing.
-fn path_to(target: [u8], from: [u8]) -> List<u8>? {
-  claim if succeeds and result is some(path) { path.size <= max_path_bytes }
-
-  var path: List<u8> = if target.starts_with("/") { [] } else { from }
-  for index, name in target.split('/').list() {
-    if index > 0 { path.push('/') }
-    if path.size + name.size > max_path_bytes {
-      folder = path_of(path)
-      if io.stat(folder) is none { return none }
-
-      // This mustn't fail with :invalid, which would pass for a loop.
-      real = io.real_path(folder) catch io.Error { reason: :invalid, .. } {
-        fail io.error(folder, :too_large)
-      }
-
-      path = concat([system.raw_name_bytes(real), "/"])
-      if path.size + name.size > max_path_bytes { fail io.error(folder, :too_large) }
-    }
-
-    path.extend(name)
-  }
-
-  path
-}
-
-// Returns a path up to and including its last slash.
-fn folder_part(path: [u8]) -> [u8] {
-  if path.find_last('/') is some(slash) { path[..slash + 1] } else { path[..0] }
-}
-
-fn path_of(bytes: [u8]) -> Path { system.any_path(system.decode_file_name(bytes)) }
 
 fn read_document(path: Path) -> Document {
   document.parse(read_to_nul(file_details.open_regular_file(path)))
