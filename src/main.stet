@@ -69,7 +69,7 @@ fn plan_for(options: Options, found: Scan, present: Survey) -> Plan {
   claim if succeeds { plan.is_sound(present, result) }
   claim if fails Refusal(e) { draft.is_founded(present.fragments, e.at, e.obstacle) }
 
-  to_fix = options.fixes.map(file => found.find_entry(file.path()))
+  to_fix = found.find_fixes()
   to_retire = options.retirees.map(file => found.find_entry(file.path()))
   asked = request.check(present, to_fix, to_retire)
   retires_folder = asked.retirees.any(at => present.fragments[at].kind is :folder)

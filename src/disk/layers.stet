@@ -10,7 +10,7 @@
 import file_details
 import io
 import system
-import ../fragment { Name, Place }
+import ../fragment { Fragment, Name, Place }
 
 const max_link_hops = 40     // Linux gives up after this many.
 const max_path_bytes = 4093  // Linux allows 4,095, and a folder may need "/." added.
@@ -41,6 +41,35 @@ internal fn Layers.place_of(self, path: [u8]) -> Place? {
   folder = folder_part(path)
   stat = try io.stat(as_path(concat([folder, "."])))
   Place { layer: try @find(stat), name: path[folder.size..] }
+}
+
+// What a PATH on the command line points to. Its last name isn't followed, even if it's a link.
+internal type Target =
+  | entry(Place)
+  // The path ends in a slash, as it does once a shell has completed a folder's name.
+  | folder(Place)
+  | elsewhere
+  | out_of_reach(io.Error)  // This is reported later, since trouble with the folders comes first.
+
+internal data Lookup { typed: List<u8>, target: Target }
+
+internal fn Layers.look_up(self, path: Path) -> Lookup {
+  typed = system.raw_name_bytes(path.display())
+  bare = typed.strip_suffix("/")
+  found = @place_of(bare else typed) catch e {
+    return Lookup { typed, target: :out_of_reach(io.error(path, e.reason)) }
+  }
+
+  place = found else return Lookup { typed, target: :elsewhere }
+  Lookup { target: if bare is none { :entry(place) } else { :folder(place) }, typed }
+}
+
+internal fn Lookup.names(self, it: Fragment) -> Bool {
+  match @target {
+    :entry(place) => place.layer == it.layer and place.name == it.name
+    :folder(place) => place.layer == it.layer and place.name == it.name and it.kind is :folder
+    :elsewhere | :out_of_reach(_) => false
+  }
 }
 
 // Follows a chain of links one at a time, and notes each name in a surveyed folder on the way.

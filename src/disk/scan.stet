@@ -4,19 +4,24 @@ import io
 import system
 import unix
 import ../document { Document }
-import ../fragment { Folder, Fragment, Kind, Passage, Place, Presence }
+import ../fragment { Folder, Fragment, Kind, Passage, Presence }
 import ../loader { Rules }
 import ../request { Named }
-import ./layers { Layers }
+import ./layers { Layers, Lookup }
 
 const max_fix_bytes = 1_000_000  // A larger file is taken for a log, if its name is ignored.
 
-pub data Scan { folders: List<Folder>, fragments: List<Fragment>, layers: Layers }
+pub data Scan {
+  folders: List<Folder>,
+  fragments: List<Fragment>,
+  layers: Layers,
+  fixes: List<Lookup>,
+}
 
 // Reads the folders, which are given with the lowest priority first. It fails if one can't be
 // listed, since any name in it could hide another. An entry that can't be read is kept, as such.
 // A log is only read if it's among the fixes.
-pub fn read_folders(paths: [Path], rules: Rules, fixes: [Path] = []) -> Scan {
+pub fn read_folders(paths: [Path], rules: Rules, fix_paths: [Path] = []) -> Scan {
   claim if succeeds {
     io.list_names never failed and result.folders.size == paths.size
   }
@@ -59,17 +64,12 @@ pub fn read_folders(paths: [Path], rules: Rules, fixes: [Path] = []) -> Scan {
   }
 
   claim if succeeds {
-    every it in result.fragments { is_spared_rightly(rules, it, fixes.is_empty()) }
+    every it in result.fragments { is_spared_rightly(rules, it, fix_paths.is_empty()) }
   }
 
   layers = Layers(paths)
-
-  // If a fix's folder can't be reached, find_entry reports that.
-  wanted = fixes.filter_map(path => {
-    layers.place_of(system.raw_name_bytes(path.display())) catch _ { none }
-  })
-
-  var scan = Scan { folders: [], fragments: [], layers }
+  fixes = fix_paths.map(path => layers.look_up(path))
+  var scan = Scan { folders: [], fragments: [], layers, fixes }
   for layer, path in paths {
     // A missing folder had no stat.
     invariant every done, folder in scan.folders {
@@ -102,7 +102,7 @@ pub fn read_folders(paths: [Path], rules: Rules, fixes: [Path] = []) -> Scan {
     presence = presence_of(layers, layer)
     scan.folders.push(Folder { path: system.raw_name_bytes(path.display()), presence })
     if presence is :present {
-      scan.fragments.append(read_folder(layers, layer, path, rules, wanted))
+      scan.fragments.append(read_folder(layers, layer, path, rules, fixes))
     }
   }
 
@@ -130,7 +130,7 @@ fn read_folder(
   layer: Size,
   path: Path,
   rules: Rules,
-  fixes: [Place],
+  fixes: [Lookup],
 ) -> List<Fragment> {
   // There's one fragment for each name in the listing.
   claim if succeeds {
@@ -169,7 +169,7 @@ fn read_entry(
   folder: Path,
   name: Str,
   rules: Rules,
-  fixes: [Place],
+  fixes: [Lookup],
 ) -> Fragment {
   claim result.layer == layer and result.name == system.raw_name_bytes(name)
   claim is_spared_rightly(rules, result, fixes.is_empty())
@@ -199,7 +199,7 @@ fn read_entry(
       if found.kind is not :broken_link or e.reason is not :invalid { fail e }
     }
 
-    if found.is_log and not fixes.has(Place { layer, name: found.name }) {
+    if found.is_log and not fixes.any(fix => fix.names(found)) {
       _ = file_details.open_regular_file(path)  // This finds out whether it's unreadable.
       found.kind = :passed_over
     } else if found.kind is :file {
@@ -241,21 +241,16 @@ fn kind_of(metadata: unix.Metadata) -> Kind {
   }
 }
 
-// Finds the entry that a path names. Its last name isn't followed, even if it's a link.
-pub fn Scan.find_entry(self, path: Path) -> Named {
+// Finds the entries that the scan was given as fixes.
+pub fn Scan.find_fixes(self) -> List<Named> { @fixes.map(fix => @entry_for(fix)) }
+
+pub fn Scan.find_entry(self, path: Path) -> Named { @entry_for(@layers.look_up(path)) }
+
+fn Scan.entry_for(self, lookup: Lookup) -> Named {
   claim if succeeds and result.at is some(at) { at < @fragments.size }
 
-  typed = system.raw_name_bytes(path.display())
-  bare = typed.strip_suffix("/") else typed  // A shell completes a folder's name with a slash.
-  place = @layers.place_of(bare) catch e { fail io.error(path, e.reason) }
-  at = @fragments.find_where(it => {
-    place is some(named)
-      and it.layer == named.layer
-      and it.name == named.name
-      and (bare.size == typed.size or it.kind is :folder)
-  })
-
-  Named { path: typed, at }
+  if lookup.target is :out_of_reach(error) { fail error }
+  Named { path: lookup.typed, at: @fragments.find_where(it => lookup.names(it)) }
 }
 
 // Finds what the surveyed folders and their entries are reached through. Only the rename of a

@@ -25,6 +25,19 @@ test "a path that's no entry of a surveyed folder is refused" with scenarios {
   })
 }
 
+test "a path that's out of reach is refused, unless the folders are in trouble too" with scenarios {
+  with_files([("etc/a.conf", "x=1")], () => {
+    file_details.make_symlink("loop", "loop")
+    option = "{each("--fix", "--retire")} loop/a.conf"
+    expect_refusal(
+      "--fix etc/gone {option} etc",
+      `"loop/a.conf": the path or the operation is invalid`,
+    )
+    expect_refusal("{option} gone", "none of these folders exists")
+    expect_refusal("{option} etc/a.conf", `"etc/a.conf": it isn't a folder`)
+  })
+}
+
 test "a fix has to be a file, and be given once" with scenarios {
   with_disabled_log(() => {
     expect_refusal(
