@@ -1,9 +1,11 @@
+import file_details
 import system { FakeDisk }
 import ../helpers { conf }
+import ../document
 
 with Fs, Disk, FileInfo, FileControl = FakeDisk.new()
 
-fn kind_named(name: Str) -> Kind {
+fn kind_named(name: Str) -> fragment.Kind {
   found = read_folders(["vessel"], conf()).fragments.first_where(it => it.name == name.bytes)
   found?.kind else panic("the entry is missing from the scan")
 }
