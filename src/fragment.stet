@@ -11,12 +11,15 @@ pub fn leading_digits(name: [u8]) -> [u8] {
 // What an entry turns out to be, once its links are followed.
 pub type Kind =
   | file
-  | passed_over  // It's a file that was taken for a log, so its text was left on the disk.
-  | null_link    // It leads to /dev/null.
+  | null_link  // It leads to /dev/null.
   | broken_link
   | folder
   | special  // It's a pipe, a socket or a device.
   | unreadable(why: Text)
+
+// A file with an ignored name may be taken for a log or other data. Its text is then left on the
+// disk, unless --fix names it.
+pub type LogStatus = unread | given_as_fix
 
 // A name in one of the surveyed folders, which needn't exist.
 pub data Place { layer: Size, name: Name }
@@ -30,8 +33,10 @@ pub data Fragment {
   kind: Kind = :file,
   document: Frozen<Document> = Frozen.of(Document {}),
   leads_to: List<Place> = [],  // If it's a link, it depends on what has these names.
-  is_log: Bool = false,        // It looks like a log or other data, whether or not it was read.
-} where kind is :file or document.settings.is_empty()
+  log: LogStatus? = none,
+}
+  where log is none or kind is :file | :unreadable(_),
+    document.settings.is_empty() or (kind is :file and log != :unread)
 
 pub spec fn links_to(link: Fragment, it: Fragment) -> Bool {
   any place in link.leads_to { place.layer == it.layer and place.name == it.name }

@@ -100,13 +100,13 @@ fn main() -> u8 {
     }
   }
 
-  // Nothing that the loader might open was passed over, and no log gets a suggestion.
+  // Nothing that the loader might open was taken for a log, and no log gets a suggestion.
   claim before Report.text(it, _) {
     every at, entry in it.survey.fragments {
-      (if entry.kind is :passed_over { not loader.has_good_name(it.survey.rules, entry.name) })
-        and if entry.is_log and it.proposal is :suggestions(_) {
-          not survey.is_neglected(it.survey, at)
-        }
+      if entry.log is not none {
+        not loader.has_good_name(it.survey.rules, entry.name)
+          and if it.proposal is :suggestions(_) { not survey.is_neglected(it.survey, at) }
+      }
     }
   }
 

@@ -221,8 +221,8 @@ fn Report.skip_reason(self, at: Size) -> Text {
 
   kind = @survey.fragments[at].kind
   endings = @survey.rules.endings.map(it => show.name(it)).join(" or ")
-  var also = if kind is :file | :passed_over { "" } else { "; it's also {describe(kind)}" }
-  if @survey.fragments[at].is_log { also.add("; it looks like a log or other data") }
+  var also = if kind is :file { "" } else { "; it's also {describe(kind)}" }
+  if @survey.fragments[at].log is not none { also.add("; it looks like a log or other data") }
   match @survey.verdicts[at] {
     :loaded => never
     :wrong_ending => "doesn't end in {endings}{also}"
@@ -239,7 +239,6 @@ fn Report.skip_reason(self, at: Size) -> Text {
 fn describe(kind: Kind) -> Text {
   match kind {
     :file => "a file"
-    :passed_over => "a log that wasn't read"
     :null_link => "a link to /dev/null"
     :broken_link => "a broken link"
     :folder => "a folder, which the loader doesn't enter"

@@ -1,5 +1,5 @@
 // Checks the paths that the command line gives for a plan.
-import ./fragment { Kind }
+import ./fragment { Fragment, Kind }
 import ./loader
 import ./survey { Survey }
 
@@ -13,12 +13,15 @@ pub data BadPath { path: List<u8>, problem: Problem }
 // The fragments that the command line names, in its order.
 pub data Request { fixes: List<Size> = [], retirees: List<Size> = [] }
 
-// Each fix is a file, each retiree has an accepted name, and nothing is given twice.
+// Each fix is a file that was read, each retiree has an accepted name, and nothing is given twice.
 pub spec fn is_valid(survey: Survey, it: Request) -> Bool {
   it.fixes.all_distinct(at => at)
     and it.retirees.all_distinct(at => at)
     and (every at in it.fixes {
-      at < survey.fragments.size and survey.fragments[at].kind is :file and not it.retirees.has(at)
+      at < survey.fragments.size
+        and survey.fragments[at].kind is :file
+        and survey.fragments[at].log != :unread
+        and not it.retirees.has(at)
     })
     and every at in it.retirees {
       at < survey.fragments.size and loader.has_good_name(survey.rules, survey.fragments[at].name)
@@ -31,12 +34,19 @@ pub spec fn are_within(survey: Survey, paths: [Named]) -> Bool {
   }
 }
 
+// None of the paths names an unread log, which a plan would take for an empty file.
+pub spec fn are_read(fragments: [Fragment], paths: [Named]) -> Bool {
+  every it in paths {
+    if it.at is some(at) { at < fragments.size and fragments[at].log != :unread }
+  }
+}
+
 spec fn name_just(paths: [Named], positions: [Size]) -> Bool {
   positions.size == paths.size and every index, it in paths { it.at == positions[index] }
 }
 
 pub fn check(survey: Survey, to_fix: [Named], to_retire: [Named]) -> Request {
-  proved require are_within(survey, to_fix) and are_within(survey, to_retire)
+  proved require are_read(survey.fragments, to_fix) and are_within(survey, to_retire)
   claim if succeeds { is_valid(survey, result) }
   claim if succeeds {
     name_just(to_fix, result.fixes) and name_just(to_retire, result.retirees)

@@ -4,7 +4,7 @@ import io
 import system
 import unix
 import ../document { Document }
-import ../fragment { Fragment, Kind }
+import ../fragment { Fragment, Kind, LogStatus }
 import ../loader { Rules }
 import ./layers { Layers, Lookup }
 
@@ -13,23 +13,21 @@ const max_fix_bytes = 1_000_000  // A larger file is taken for a log, if its nam
 // The layers say where a link leads. The rules and the fixes say which files aren't worth reading.
 internal data EntryReader { layers: Layers, rules: Rules, fixes: List<Lookup> }
 
-// Only a log is passed over, and nothing that the loader might open is taken for one. With no
-// fixes, no log is read.
-pub spec fn is_spared_rightly(rules: Rules, it: Fragment, has_no_fixes: Bool) -> Bool {
-  if it.is_log {
-    not loader.has_good_name(rules, it.name) and not (has_no_fixes and it.kind is :file)
-  } else {
-    it.kind is not :passed_over
+// Nothing that the loader might open is taken for a log, and a log is read just if it's a fix.
+internal spec fn follows_log_rules(reader: EntryReader, it: Fragment) -> Bool {
+  if it.log is some(status) {
+    not loader.has_good_name(reader.rules, it.name)
+      and (status is :given_as_fix) == any fix in reader.fixes { fix.names(it) }
   }
 }
 
 internal fn EntryReader.read_entry(self, layer: Size, folder: Path, name: Str) -> Fragment {
   claim result.layer == layer and result.name == system.raw_name_bytes(name)
-  claim is_spared_rightly(@rules, result, @fixes.is_empty())
-  claim if result.kind is :passed_over { read_to_nul never called }
+  claim follows_log_rules(self, result)
+  claim if result.log == :unread { read_to_nul never called }
 
-  // A file has what was read from it, and an entry that couldn't be read says so.
-  claim if result.kind is :file {
+  // Any other file has what was read from it, and an entry that couldn't be read says so.
+  claim if result.kind is :file and result.log != :unread {
     last read_to_nul returned bytes and identical(result.document.value, document.parse(bytes))
   }
 
@@ -45,16 +43,14 @@ internal fn EntryReader.read_entry(self, layer: Size, folder: Path, name: Str) -
   var found = Fragment { layer, name: system.raw_name_bytes(name) }
   {
     found.kind = kind_at(path)
-    found.is_log =
-      found.kind is :file and not @rules.accepts(found.name) and looks_like_log(found.name, path)
+    found.log = @log_status(found, path)
     @layers.note_link_targets(path, edit found.leads_to) catch e {
       // The way from a broken link may end in a loop.
       if found.kind is not :broken_link or e.reason is not :invalid { fail e }
     }
 
-    if found.is_log and not @fixes.any(fix => fix.names(found)) {
+    if found.log == :unread {
       _ = file_details.open_regular_file(path)  // This finds out whether it's unreadable.
-      found.kind = :passed_over
     } else if found.kind is :file {
       found.document = Frozen.of(read_document(path))
     }
@@ -63,6 +59,13 @@ internal fn EntryReader.read_entry(self, layer: Size, folder: Path, name: Str) -
   }
 
   found
+}
+
+// Returns none if the entry isn't taken for a log.
+fn EntryReader.log_status(self, it: Fragment, path: Path) -> LogStatus? {
+  if it.kind is not :file or @rules.accepts(it.name) { return none }
+  if not looks_like_log(it.name, path) { return none }
+  if @fixes.any(fix => fix.names(it)) { :given_as_fix } else { :unread }
 }
 
 fn looks_like_log(name: [u8], path: Path) -> Bool {

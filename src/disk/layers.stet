@@ -19,6 +19,8 @@ const max_path_bytes = 4093  // Linux allows 4,095, and a folder may need "/." a
 internal data Layers { stats: List<system.Stat?> }
 
 internal fn Layers.new(paths: [Path]) -> Layers {
+  claim if succeeds { result.stats.size == paths.size }
+
   var stats = List<system.Stat?>()
   for path in paths {
     invariant every done, seen in stats {

@@ -4,10 +4,15 @@ import system
 import ../fragment { Folder, Fragment, Passage, Presence }
 import ../loader { Rules }
 import ../request { Named }
-import ./entries { EntryReader, is_spared_rightly }
+import ./entries { EntryReader, follows_log_rules }
 import ./layers { Layers, Lookup }
 
-pub data Scan { folders: List<Folder>, fragments: List<Fragment>, reader: EntryReader }
+pub type Scan {
+  pub readonly folders: List<Folder>,
+  pub readonly fragments: List<Fragment>,
+  reader: EntryReader,
+}
+  claim every it in @fragments { follows_log_rules(@reader, it) }
 
 // Reads the folders, which are given with the lowest priority first. It fails if one can't be
 // listed, since any name in it could hide another. An entry that can't be read is kept, as such.
@@ -36,7 +41,7 @@ pub fn read_folders(paths: [Path], rules: Rules, fix_paths: [Path] = []) -> Scan
     }
   }
 
-  // A folder is only passed over as a repeat if a later one is the same, and then it adds nothing.
+  // A folder is only left out as a repeat if a later one is the same, and then it adds nothing.
   claim if succeeds {
     every layer, folder in result.folders {
       if folder.presence is :same_as(other) {
@@ -53,14 +58,22 @@ pub fn read_folders(paths: [Path], rules: Rules, fix_paths: [Path] = []) -> Scan
     every it in result.fragments { result.folders[it.layer].presence is :present }
   }
 
+  // Nothing that the loader might open is taken for a log. With no fixes, no log is read.
   claim if succeeds {
-    every it in result.fragments { is_spared_rightly(rules, it, fix_paths.is_empty()) }
+    every it in result.fragments {
+      if it.log is some(status) {
+        not loader.has_good_name(rules, it.name) and (status is :unread or not fix_paths.is_empty())
+      }
+    }
   }
 
   layers = Layers(paths)
   reader = EntryReader { layers, rules, fixes: fix_paths.map(path => layers.look_up(path)) }
   var folders = List<Folder>(), fragments = List<Fragment>()
   for layer, path in paths {
+    invariant folders.size == layer
+    invariant every it in fragments { follows_log_rules(reader, it) }
+
     // A missing folder had no stat.
     invariant every done, folder in folders {
       folder.presence is not :missing or layers.stats[done] is none
@@ -111,7 +124,7 @@ fn read_folder(reader: EntryReader, layer: Size, path: Path) -> List<Fragment> {
   }
 
   claim if succeeds {
-    every it in result { is_spared_rightly(reader.rules, it, reader.fixes.is_empty()) }
+    every it in result { follows_log_rules(reader, it) }
   }
 
   io.list_names(path).map(name => reader.read_entry(layer, path, name))
@@ -133,12 +146,18 @@ fn presence_of(layers: Layers, layer: Size) -> Presence {
 }
 
 // Finds the entries that the scan was given as fixes.
-pub fn Scan.find_fixes(self) -> List<Named> { @reader.fixes.map(fix => @entry_for(fix)) }
+pub fn Scan.find_fixes(self) -> List<Named> {
+  claim if succeeds { request.are_read(@fragments, result) }
+
+  @reader.fixes.map(fix => @entry_for(fix))
+}
 
 pub fn Scan.find_entry(self, path: Path) -> Named { @entry_for(@reader.layers.look_up(path)) }
 
 fn Scan.entry_for(self, lookup: Lookup) -> Named {
-  claim if succeeds and result.at is some(at) { at < @fragments.size }
+  claim if succeeds and result.at is some(at) {
+    at < @fragments.size and lookup.names(@fragments[at])
+  }
 
   if lookup.target is :out_of_reach(error) { fail error }
   Named { path: lookup.typed, at: @fragments.find_where(it => lookup.names(it)) }

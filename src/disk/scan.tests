@@ -1,11 +1,12 @@
 import file_details
 import system { FakeDisk }
-import ../helpers { conf }
 import ../document
+import ../fragment { Kind }
+import ../helpers { conf }
 
 with Fs, Disk, FileInfo, FileControl = FakeDisk.new()
 
-fn kind_named(name: Str) -> fragment.Kind {
+fn kind_named(name: Str) -> Kind {
   found = read_folders(["vessel"], conf()).fragments.first_where(it => it.name == name.bytes)
   found?.kind else panic("the entry is missing from the scan")
 }
@@ -100,8 +101,8 @@ test "whichever call fails, the scan is right or says that it isn't" {
 test "a log is read just if it's a fix, however that's spelled" {
   for path in ["factory/a.log", "vessel/a.log", "vessel/b.log"] { Fs.files[path] = "x=1".bytes }
   found = read_folders(["factory", "vessel"], conf(), ["factory/../vessel/a.log"]).fragments
-  expect found.map(it => it.kind) == [:passed_over, :file, :passed_over]
-  expect found.all(it => it.is_log) and found[1].document.value == document.parse("x=1")
+  expect found.map(it => it.log) == [:unread, :given_as_fix, :unread]
+  expect found.all(it => it.kind is :file) and found[1].document.value == document.parse("x=1")
 }
 
 test "whichever call fails, a log that's a fix isn't taken for an empty file" {
@@ -112,5 +113,9 @@ test "whichever call fails, a log that's a fix isn't taken for an empty file" {
   }
 
   it = scan.fragments[0]
-  expect (it.kind is :file) == (it.document.value == document.parse("x=1"))
+  is_read = it.kind is :file and it.log != :unread
+  expect is_read == (it.document.value == document.parse("x=1"))
+  if it.log == :unread {
+    expect scan.find_fixes() fails io.Error { reason: :other, .. }
+  }
 }
