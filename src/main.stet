@@ -12,6 +12,7 @@ import ./draft { Refusal }
 import ./fragment
 import ./loader { Rules }
 import ./plan { Plan }
+import ./refusals
 import ./report { Report }
 import ./request { BadPath }
 import ./disk/scan { Scan }
@@ -149,8 +150,8 @@ fn main() -> u8 {
     made = plan_for(options, found, present) catch e {
       reason = match e {
         io.Error(error) => "{error}"
-        BadPath(bad) => report.bad_path_line(bad)
-        Refusal(refusal) => report.refusal_line(found.folders, present.fragments, refusal)
+        BadPath(bad) => refusals.for_bad_path(bad)
+        Refusal(refusal) => refusals.for_obstacle(found.folders, present.fragments, refusal)
       }
 
       return io.report(exit_trouble, "fragments: {system.unquoted_line(reason)}")

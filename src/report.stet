@@ -4,13 +4,12 @@ import ./advice { Advice }
 import ./backup
 import ./choice { Choice, has_unmet_value, is_chosen }
 import ./document { Key }
-import ./draft { Command, Refusal }
-import ./fragment { Folder, Fragment, Kind }
+import ./draft { Command }
+import ./fragment { Folder, Fragment }
 import ./loader
 import ./plan { Loss, Plan }
 import ./proposal { Proposal }
 import ./rename { Change, Rename, is_sound }
-import ./request { BadPath }
 import ./show
 import ./survey { Survey, is_all_read, is_neglected, is_unmet }
 import ./warnings { Warning }
@@ -143,7 +142,7 @@ fn Report.proposal_text(self, chosen: Choice) -> Text {
     :suggestions(found) =>
       section("Suggested renames, each taken by itself", @suggestion_lines(found, chosen))
     :plan(it) => [
-      section("Plan, to run in this order", @command_lines(it)),
+      section("Plan, to run in this order", @plan_lines(it)),
       section("What the plan changes", @effect_lines(it, chosen)),
     ].join("\n")
   }
@@ -158,17 +157,11 @@ fn columns(rows: [List<Text>], alignments: [unicode.Align] = []) -> List<Text> {
   unicode.format_table(rows, alignments).lines().map(line => "{line}")
 }
 
-fn Report.path_in(self, layer: Size, name: [u8]) -> Text {
-  proved require layer < @folders.size
-
-  show.name(@folders[layer].path_to(name))
-}
-
 fn Report.path(self, at: Size) -> Text {
   proved require at < @survey.fragments.size
 
   it = @survey.fragments[at]
-  @path_in(it.layer, it.name)
+  show.path(@folders[it.layer], it.name)
 }
 
 fn Report.folder_lines(self) -> List<Text> {
@@ -221,7 +214,7 @@ fn Report.skip_reason(self, at: Size) -> Text {
 
   kind = @survey.fragments[at].kind
   endings = @survey.rules.endings.map(it => show.name(it)).join(" or ")
-  var also = if kind is :file { "" } else { "; it's also {describe(kind)}" }
+  var also = if kind is :file { "" } else { "; it's also {show.kind(kind)}" }
   if @survey.fragments[at].log is not none { also.add("; it looks like a log or other data") }
   match @survey.verdicts[at] {
     :loaded => never
@@ -230,20 +223,9 @@ fn Report.skip_reason(self, at: Size) -> Text {
     :disabled(by) => "disabled by {@path(by)}, a link to /dev/null{also}"
     :hidden(by) => match @survey.fragments[by].kind {
       :file => "hidden by its namesake {@path(by)}{also}"
-      else => "hidden by its namesake {@path(by)}, {describe(@survey.fragments[by].kind)}{also}"
+      else => "hidden by its namesake {@path(by)}, {show.kind(@survey.fragments[by].kind)}{also}"
     }
-    :not_loadable => describe(kind)
-  }
-}
-
-fn describe(kind: Kind) -> Text {
-  match kind {
-    :file => "a file"
-    :null_link => "a link to /dev/null"
-    :broken_link => "a broken link"
-    :folder => "a folder, which the loader doesn't enter"
-    :special => "a pipe, a socket or a device"
-    :unreadable(why) => "unreadable ({why})"
+    :not_loadable => show.kind(kind)
   }
 }
 
@@ -407,11 +389,11 @@ fn Report.rename_lines(self, at: Size, rename: Rename) -> List<Text> {
   proved require is_sound(@survey, at, rename)
 
   // The command is for the name that was previewed, in the same folder. Each change has its line.
-  claim result.first() == @command(at, rename.name)
+  claim result.first() == @mv_line(at, rename.name)
   claim every change in rename.changes { result.has(indented_change(change)) }
   claim result.size == rename.changes.size + if rename.uncovered is none { 1 } else { 2 }
 
-  var lines: List<Text> = [@command(at, rename.name)]
+  var lines: List<Text> = [@mv_line(at, rename.name)]
   if rename.uncovered is some(namesake) {
     lines.push("    (this also lets {@path(namesake)} load, which the old name hides)")
   }
@@ -420,10 +402,11 @@ fn Report.rename_lines(self, at: Size, rename: Rename) -> List<Text> {
   lines
 }
 
-fn Report.command(self, at: Size, name: [u8]) -> Text {
+fn Report.mv_line(self, at: Size, name: [u8]) -> Text {
   proved require at < @survey.fragments.size
 
-  "mv -i -- {@path(at)} {@path_in(@survey.fragments[at].layer, name)}"
+  folder = @folders[@survey.fragments[at].layer]
+  "mv -i -- {@path(at)} {show.path(folder, name)}"
 }
 
 fn indented_change(change: Change) -> Text { "    {change_line(change)}" }
@@ -438,19 +421,19 @@ fn change_line(change: Change) -> Text {
   "{show.name(change.key)} {effect}"
 }
 
-fn Report.command_lines(self, it: Plan) -> List<Text> {
+fn Report.plan_lines(self, it: Plan) -> List<Text> {
   proved require plan.is_sound(@survey, it)
   claim result.size == it.commands.size
-  claim every index, command in it.commands { result[index] == @command_line(command) }
+  claim every index, command in it.commands { result[index] == @plan_line(command) }
 
-  it.commands.map(command => @command_line(command))
+  it.commands.map(command => @plan_line(command))
 }
 
-fn Report.command_line(self, command: Command) -> Text {
+fn Report.plan_line(self, command: Command) -> Text {
   proved require draft.is_within(@survey.fragments, command)
 
   match command {
-    :rename(at, name) => @command(at, name)
+    :rename(at, name) => @mv_line(at, name)
     :disable(at) => "ln -s -- /dev/null {@path(at)}"
   }
 }
@@ -472,41 +455,4 @@ fn Report.loss_line(self, loss: Loss) -> Text {
   proved require loss.at < @survey.fragments.size and loss.decider < @survey.fragments.size
 
   "({@path(loss.at)} still loses {show.name(loss.key)} to {@path(loss.decider)})"
-}
-
-fn path_of(folders: [Folder], it: Fragment) -> Text {
-  proved require it.layer < folders.size
-
-  show.name(folders[it.layer].path_to(it.name))
-}
-
-// Says why there's no plan.
-pub fn refusal_line(folders: [Folder], fragments: [Fragment], refusal: Refusal) -> Text {
-  proved require fragment.fit_together(folders, fragments)
-  proved require draft.is_founded(fragments, refusal.at, refusal.obstacle)
-
-  it = fragments[refusal.at]
-  reason = match refusal.obstacle {
-    :is_linked(by) =>
-      "the plan would rename it, but the link {path_of(folders, fragments[by])} depends on its name"
-    :is_passed(by) => "the plan would rename it, but the way to {show.name(by)} goes through it"
-    :is_backup =>
-      "the plan would rename it, but it looks like a backup. Give it to --fix or --retire"
-    :no_name => "the plan would rename it, but no name that's short enough was found"
-    :still_accepted(name) => "it can't be retired, since the loader would accept {show.name(name)}"
-    :unreadable => "the loader would open it, but it's {describe(it.kind)}"
-  }
-
-  "{path_of(folders, it)}: {reason}"
-}
-
-pub fn bad_path_line(bad: BadPath) -> Text {
-  reason = match bad.problem {
-    :no_entry => "there's no such entry in the surveyed folders"
-    :given_twice => "this entry is given twice"
-    :not_a_file(kind) => "--fix needs a file or a link to one, but it's {describe(kind)}"
-    :not_accepted => "it can't be retired, since the loader already ignores its name"
-  }
-
-  "{show.name(bad.path)}: {reason}"
 }

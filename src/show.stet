@@ -1,4 +1,5 @@
 // Turns bytes from the disk into text that's safe on a terminal and can be told from any other.
+import ./fragment { Folder, Kind }
 
 const plain_in_shell = ascii_set_where(byte => {
   byte.is_letter() or byte.is_digit() or byte is '_' | '-' | '.' | '/' | '+' | ',' | ':' | '@'
@@ -20,6 +21,8 @@ pub fn name(bytes: [u8]) -> Text {
   "$'{bytes.map(escaped).join("")}'"
 }
 
+pub fn path(folder: Folder, entry_name: [u8]) -> Text { name(folder.path_to(entry_name)) }
+
 fn escaped(byte: u8) -> Text {
   if byte is '\'' | '\\' { return "\\{Char(byte)}" }
   if is_printable_ascii(byte) { "{Char(byte)}" } else { "\\x{Int(byte).hex(2)}" }
@@ -31,4 +34,15 @@ pub fn value(bytes: [u8]) -> Text {
   looks_quoted = text.starts_with("'") or text.starts_with("$'")
   is_unsafe = text.chars.any(char => char.is_unsafe_to_print())
   if text.is_empty() or looks_quoted or is_unsafe { name(bytes) } else { text }
+}
+
+pub fn kind(it: Kind) -> Text {
+  match it {
+    :file => "a file"
+    :null_link => "a link to /dev/null"
+    :broken_link => "a broken link"
+    :folder => "a folder, which the loader doesn't enter"
+    :special => "a pipe, a socket or a device"
+    :unreadable(why) => "unreadable ({why})"
+  }
 }
