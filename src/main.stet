@@ -6,7 +6,9 @@ must only panic explicitly
 import cli
 import io
 import system
+import ./attention
 import ./choice { Choice }
+import ./disk/scan { Scan }
 import ./document { Key }
 import ./draft { Refusal }
 import ./fragment
@@ -15,7 +17,6 @@ import ./plan { Plan }
 import ./refusals
 import ./report { Report }
 import ./request { BadPath }
-import ./disk/scan { Scan }
 import ./survey { Survey }
 
 // Shows which configuration fragments load, in what order, and why the others don't.
@@ -85,37 +86,37 @@ fn main() -> u8 {
   // scanned, and that it could read all that the loader would open.
   claim if result < 2 {
     cli.read<Options> failed _ or any scan.read_folders(_, _, _) returned found {
-      any Report.text(it, asked) returned text {
+      any Report.text(report, chosen) returned text {
         io.printed() == text.bytes
-          and identical(it.survey.fragments, found.fragments)
-          and survey.is_all_read(it.survey)
-          and (result == 0) == not it.needs_attention(asked)
+          and identical(report.survey.fragments, found.fragments)
+          and survey.is_all_read(report.survey)
+          and (result == 0) == not attention.is_needed(report, chosen)
       }
     }
   }
 
   // That report is by the rules on the command line, and about the settings that it chooses.
-  claim before Report.text(it, asked) {
+  claim before Report.text(report, chosen) {
     any cli.read<Options>(_, _, _, _, _) returned options {
-      identical(it.survey.rules, options.rules()) and identical(asked, options.choice())
+      identical(report.survey.rules, options.rules()) and identical(chosen, options.choice())
     }
   }
 
   // Nothing that the loader might open was taken for a log, and no log gets a suggestion.
-  claim before Report.text(it, _) {
-    every at, entry in it.survey.fragments {
+  claim before Report.text(report, _) {
+    every at, entry in report.survey.fragments {
       if entry.log is not none {
-        not loader.has_good_name(it.survey.rules, entry.name)
-          and if it.proposal is :suggestions(_) { not survey.is_neglected(it.survey, at) }
+        not loader.has_good_name(report.survey.rules, entry.name)
+          and if report.proposal is :suggestions(_) { not survey.is_neglected(report.survey, at) }
       }
     }
   }
 
   // A plan in the report is the one that was made for that survey, and a refusal prints nothing.
-  claim before Report.text(it, _) {
-    if it.proposal is :plan(shown) {
+  claim before Report.text(report, _) {
+    if report.proposal is :plan(shown) {
       any plan_for(_, _, present) returned made {
-        identical(made, shown) and identical(present, it.survey)
+        identical(made, shown) and identical(present, report.survey)
       }
     }
   }
@@ -131,7 +132,7 @@ fn main() -> u8 {
       or (any scan.read_folders(_, _, _) returned found {
         every folder in found.folders { folder.presence is :missing }
       })
-      or any Report.text(it, _) returned _ { not survey.is_all_read(it.survey) }
+      or any Report.text(report, _) returned _ { not survey.is_all_read(report.survey) }
   }
 
   options = cli.read<Options>("fragments") catch e { return cli.report(e) }
@@ -146,7 +147,7 @@ fn main() -> u8 {
   }
 
   present = Survey(rules, found.fragments)
-  it = if options.wants_plan() {
+  report = if options.wants_plan() {
     made = plan_for(options, found, present) catch e {
       reason = match e {
         io.Error(error) => "{error}"
@@ -163,13 +164,13 @@ fn main() -> u8 {
   }
 
   chosen = options.choice()
-  io.write_stdout(it.text(chosen)) catch e {
+  io.write_stdout(report.text(chosen)) catch e {
     return io.report(exit_trouble, "fragments: the report is incomplete: {e}")
   }
 
-  if not it.survey.is_complete() {
+  if not report.survey.is_complete() {
     return io.report(exit_trouble, "fragments: a fragment couldn't be read")
   }
 
-  if it.needs_attention(chosen) { exit_needs_attention } else { 0 }
+  if attention.is_needed(report, chosen) { exit_needs_attention } else { 0 }
 }

@@ -5,8 +5,7 @@ import ./backup
 import ./choice { Choice, has_unmet_value, is_chosen }
 import ./document { Key }
 import ./draft { Command }
-import ./fragment { Folder, Fragment }
-import ./loader
+import ./fragment { Folder }
 import ./plan { Loss, Plan }
 import ./proposal { Proposal }
 import ./rename { Change, Rename, is_sound }
@@ -17,7 +16,7 @@ import ./warnings { Warning }
 pub type Report {
   folders: List<Folder>,
   pub readonly survey: Survey,
-  warnings: List<Warning>,
+  pub readonly warnings: List<Warning>,
   pub readonly proposal: Proposal,
 }
   claim fragment.fit_together(@folders, @survey.fragments)
@@ -98,30 +97,6 @@ pub fn Report.with_plan(take folders: List<Folder>, take survey: Survey, take it
     warnings: warnings.find_all(survey, backup.find_all(survey), planned),
     proposal: planned,
     survey,
-  }
-}
-
-// The fragment has settings and an accepted name, but all that the loader opens under that name is
-// known to have none, and isn't a link to /dev/null.
-spec fn is_wiped_out(survey: Survey, it: Fragment) -> Bool {
-  not it.document.settings.is_empty()
-    and loader.has_good_name(survey.rules, it.name)
-    and every top in survey.fragments {
-      if top.name == it.name and loader.opens(survey.rules, survey.fragments, top) {
-        top.document.settings.is_empty() and top.kind is not :unreadable(_) | :null_link
-      }
-    }
-}
-
-pub fn Report.needs_attention(self, chosen: Choice) -> Bool {
-  // Settings aren't wiped out with all looking well.
-  claim every it in @survey.fragments {
-    if is_wiped_out(@survey, it) { result }
-  }
-
-  not @warnings.is_empty() or match @proposal {
-    :suggestions(found) => found.any(it => chosen.is_unmet_in(@survey, it.at))
-    :plan(it) => not it.commands.is_empty() or it.losses.any(loss => chosen.has(loss.key))
   }
 }
 
