@@ -45,6 +45,10 @@ pub spec fn has_no_repeats(advice: [Advice]) -> Bool {
   }
 }
 
+pub spec fn is_all_right(survey: Survey, found: [Advice]) -> Bool {
+  has_no_repeats(found) and every it in found { is_right(survey, it.at, it.remedy) }
+}
+
 pub spec fn covers(advice: [Advice], at: Size) -> Bool {
   any it in advice { it.at == at }
 }

@@ -18,6 +18,7 @@ import ./refusals
 import ./report { Report }
 import ./request { BadPath }
 import ./survey { Survey }
+import ./wording
 
 // Shows which configuration fragments load, in what order, and why the others don't.
 data Options {
@@ -86,7 +87,7 @@ fn main() -> u8 {
   // scanned, and that it could read all that the loader would open.
   claim if result < 2 {
     cli.read<Options> failed _ or any scan.read_folders(_, _, _) returned found {
-      any Report.text(report, chosen) returned text {
+      any wording.text(report, chosen) returned text {
         io.printed() == text.bytes
           and identical(report.survey.fragments, found.fragments)
           and survey.is_all_read(report.survey)
@@ -96,14 +97,14 @@ fn main() -> u8 {
   }
 
   // That report is by the rules on the command line, and about the settings that it chooses.
-  claim before Report.text(report, chosen) {
+  claim before wording.text(report, chosen) {
     any cli.read<Options>(_, _, _, _, _) returned options {
       identical(report.survey.rules, options.rules()) and identical(chosen, options.choice())
     }
   }
 
   // Nothing that the loader might open was taken for a log, and no log gets a suggestion.
-  claim before Report.text(report, _) {
+  claim before wording.text(report, _) {
     every at, entry in report.survey.fragments {
       if entry.log is not none {
         not loader.has_good_name(report.survey.rules, entry.name)
@@ -113,7 +114,7 @@ fn main() -> u8 {
   }
 
   // A plan in the report is the one that was made for that survey, and a refusal prints nothing.
-  claim before Report.text(report, _) {
+  claim before wording.text(report, _) {
     if report.proposal is :plan(shown) {
       any plan_for(_, _, present) returned made {
         identical(made, shown) and identical(present, report.survey)
@@ -132,7 +133,7 @@ fn main() -> u8 {
       or (any scan.read_folders(_, _, _) returned found {
         every folder in found.folders { folder.presence is :missing }
       })
-      or any Report.text(report, _) returned _ { not survey.is_all_read(report.survey) }
+      or any wording.text(report, _) returned _ { not survey.is_all_read(report.survey) }
   }
 
   options = cli.read<Options>("fragments") catch e { return cli.report(e) }
@@ -164,7 +165,7 @@ fn main() -> u8 {
   }
 
   chosen = options.choice()
-  io.write_stdout(report.text(chosen)) catch e {
+  io.write_stdout(wording.text(report, chosen)) catch e {
     return io.report(exit_trouble, "fragments: the report is incomplete: {e}")
   }
 
