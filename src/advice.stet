@@ -1,6 +1,6 @@
-// Picks out the fixes that don't take effect, and suggests a name for each.
+// Suggests a name for each fix that doesn't take effect.
 import ./fragment { Folder, Fragment, Name, has_every_name, links_to, names_in_use }
-import ./loader
+import ./intent { counts_as_fix, must_count_as_fix, must_not_count_as_fix }
 import ./naming
 import ./rename { Rename }
 import ./survey { Survey, is_neglected, is_unmet }
@@ -53,82 +53,6 @@ pub spec fn covers(advice: [Advice], at: Size) -> Bool {
   any it in advice { it.at == at }
 }
 
-// A link to /dev/null disables the fragment, or it loads and only loses to higher folders, or it's
-// a default that a namesake hides.
-pub spec fn is_replaced_from_above(survey: Survey, at: Size, folders: [Folder]) -> Bool {
-  at < survey.fragments.size and match survey.verdicts[at] {
-    :disabled(_) => true
-    :hidden(_) => survey.fragments[at].layer == fragment.first_layer(folders)
-    :loaded => every key, final in survey.finals {
-      if is_unmet(survey, at, key) {
-        survey.fragments[final.source].layer > survey.fragments[at].layer
-      }
-    }
-    else => false
-  }
-}
-
-// The loader ignores the file for its name, and it has a NUL byte, which text doesn't.
-pub spec fn is_ignored_data(survey: Survey, at: Size) -> Bool {
-  at < survey.fragments.size
-    and not loader.has_good_name(survey.rules, survey.fragments[at].name)
-    and survey.fragments[at].document.is_cut_at_nul
-}
-
-// The loader ignores the file for its name, which says that it's meant to.
-pub spec fn is_switched_off(survey: Survey, at: Size) -> Bool {
-  at < survey.fragments.size
-    and not loader.has_good_name(survey.rules, survey.fragments[at].name)
-    and has_off_ending(survey.fragments[at].name)
-}
-
-// The fragment loads from the first of several folders.
-pub spec fn is_loaded_default(survey: Survey, at: Size, folders: [Folder]) -> Bool {
-  at < survey.fragments.size
-    and survey.order.has(at)
-    and fragment.are_several(folders)
-    and fragment.is_first_folder(folders, survey.fragments[at].layer)
-}
-
-pub spec fn is_plainly_no_fix(survey: Survey, at: Size, folders: [Folder]) -> Bool {
-  is_ignored_data(survey, at)
-    or is_switched_off(survey, at)
-    or is_loaded_default(survey, at, folders)
-    or is_replaced_from_above(survey, at, folders)
-}
-
-// It loads or is above the first folder, has no more lines that make no sense than it has settings,
-// isn't binary data or a default, and wasn't switched off or replaced from above.
-pub spec fn is_plainly_a_fix(survey: Survey, at: Size, folders: [Folder]) -> Bool {
-  at < survey.fragments.size
-    and (survey.order.has(at) or survey.fragments[at].layer > fragment.first_layer(folders))
-    and survey.fragments[at].document.bad_lines.size <= survey.fragments[at].document.settings.size
-    and not is_plainly_no_fix(survey, at, folders)
-}
-
-// The name ends in .disabled, or in .off and any digits.
-fn has_off_ending(name: [u8]) -> Bool {
-  (_, some(ending)) = name.cut_last('.') else return false
-  ending == "disabled".bytes
-    or (ending.strip_prefix("off") is some(number) and number.all(byte => byte.is_digit()))
-}
-
-// Whether a fragment that doesn't take effect was probably meant to.
-fn is_likely_fix(survey: Survey, at: Size, folders: [Folder]) -> Bool {
-  it = survey.fragments[at]
-  match survey.verdicts[at] {
-    // A README may well have a line or two that reads as a setting, and so may binary data.
-    :wrong_ending | :dotfile => it.document.bad_lines.size <= it.document.settings.size
-      and not it.document.is_cut_at_nul
-      and not has_off_ending(it.name)
-    // The first folder has the defaults, which are there for higher folders to replace.
-    :hidden(_) => it.layer > fragment.first_layer(folders)
-    :loaded => not fragment.is_first_of_several(folders, it.layer)
-      and survey.rivals(at).any(rival => survey.fragments[rival].layer <= it.layer)
-    :disabled(_) | :not_loadable => false
-  }
-}
-
 // Returns the name that a fix has to sort after, which is empty if nothing wins over it.
 fn last_rival_name(survey: Survey, at: Size) -> Name {
   proved require is_neglected(survey, at)
@@ -168,17 +92,17 @@ pub fn suggest(
   claim every it in result { is_right(survey, it.at, it.remedy) }
   claim has_no_repeats(result)
 
-  // No neglected fix is passed over.
+  // No neglected fix is left out.
   claim every at, _ in survey.fragments {
-    if is_neglected(survey, at)
-        and (for_all or (is_plainly_a_fix(survey, at, folders) and not backups.has(at))) {
+    if is_neglected(survey, at) and (for_all or must_count_as_fix(survey, at, folders, backups)) {
       covers(result, at)
     }
   }
 
-  // What was replaced from above or switched off isn't taken for a fix, and nor is binary data or
-  // a loaded default.
-  claim every it in result { for_all or not is_plainly_no_fix(survey, it.at, folders) }
+  // What's ruled out as a fix gets advice only on request.
+  claim every it in result {
+    for_all or not must_not_count_as_fix(survey, it.at, folders, backups)
+  }
 
   var taken = names_in_use(survey.fragments), found = List<Advice>()
   for at, _ in survey.fragments {
@@ -189,17 +113,19 @@ pub fn suggest(
     }
 
     invariant has_no_repeats(found)
-    invariant every it in found { for_all or not is_plainly_no_fix(survey, it.at, folders) }
+    invariant every it in found {
+      for_all or not must_not_count_as_fix(survey, it.at, folders, backups)
+    }
 
     invariant every done in 0..at {
       if is_neglected(survey, done)
-          and (for_all or (is_plainly_a_fix(survey, done, folders) and not backups.has(done))) {
+          and (for_all or must_count_as_fix(survey, done, folders, backups)) {
         covers(found, done)
       }
     }
 
     if survey.unmet_keys(at).is_empty() { continue }
-    if not for_all and (backups.has(at) or not is_likely_fix(survey, at, folders)) { continue }
+    if not for_all and not counts_as_fix(survey, at, folders, backups) { continue }
 
     remedy = remedy_for(survey, at, taken)
     if remedy is :rename(it) { taken.add(it.name) }  // So no two suggestions collide.

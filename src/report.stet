@@ -2,6 +2,7 @@
 import ./advice
 import ./backup
 import ./fragment { Folder }
+import ./intent
 import ./plan { Plan }
 import ./proposal { Proposal }
 import ./survey { Survey, is_neglected }
@@ -38,29 +39,28 @@ spec fn advises(proposal: Proposal, at: Size) -> Bool {
 
 pub fn Report.new(take folders: List<Folder>, take survey: Survey, suggests_all: Bool) -> Report {
   proved require fragment.fit_together(folders, survey.fragments)
+  spec found_backups = backup.find_all(old survey)
   claim identical(result.survey, old survey) and identical(result.folders, old folders)
   claim every at, _ in result.survey.fragments {
     if suggests_all and is_neglected(result.survey, at) { advises(result.proposal, at) }
   }
 
   claim every at in result.survey.order {
-    if backup.find_all(result.survey).has(at) { result.warnings.has(:loaded_backup(at)) }
+    if found_backups.has(at) { result.warnings.has(:loaded_backup(at)) }
   }
 
-  // A plain fix that doesn't take effect gets advice even without --all.
+  // What has to count as a fix gets advice even without --all, if it doesn't take effect.
   claim every at, _ in result.survey.fragments {
     if is_neglected(result.survey, at)
-        and advice.is_plainly_a_fix(result.survey, at, result.folders)
-        and not backup.find_all(result.survey).has(at) {
+        and intent.must_count_as_fix(result.survey, at, result.folders, found_backups) {
       advises(result.proposal, at)
     }
   }
 
-  // Unless it's asked to, it never suggests reviving what a higher folder has replaced, what was
-  // switched off, or binary data that the loader now ignores. Nor does it suggest promoting a
-  // default that loads, which could undo the ship's own settings.
+  // Without --all, nothing gets advice that's ruled out as a fix, such as a backup or a default.
   claim result.proposal is :suggestions(found) and every it in found {
-    suggests_all or not advice.is_plainly_no_fix(result.survey, it.at, result.folders)
+    suggests_all
+      or not intent.must_not_count_as_fix(result.survey, it.at, result.folders, found_backups)
   }
 
   backups = backup.find_all(survey)
