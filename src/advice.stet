@@ -13,7 +13,9 @@ pub type Remedy =
 
 pub data Advice { at: Size, remedy: Remedy }
 
-// A name and an ending together come near the limit on a name's size.
+// A name and an ending together come near Linux's limit of 255 bytes. To sort after a rival's name,
+// a new one may need 26 bytes more: 5 for "z-fix", and 21 for a dash and any number. That
+// leaves 229.
 spec fn is_short_of_room(survey: Survey) -> Bool {
   any it in survey.fragments {
     any ending in survey.rules.endings { it.name.size + ending.size > 229 }
@@ -80,12 +82,12 @@ fn remedy_for(survey: Survey, at: Size, taken: Set<Name>) -> Remedy {
   if rename.preview(survey, at, name) is some(preview) { :rename(preview) } else { :uncertain }
 }
 
-// With `for_all`, this also covers what doesn't look like a fix.
+// With `suggests_all`, this also covers what doesn't look like a fix.
 pub fn suggest(
   survey: Survey,
   folders: [Folder],
   backups: Set<Size>,
-  for_all: Bool,
+  suggests_all: Bool,
 ) -> List<Advice> {
   claim never panics
   claim terminates
@@ -94,14 +96,15 @@ pub fn suggest(
 
   // No neglected fix is left out.
   claim every at, _ in survey.fragments {
-    if is_neglected(survey, at) and (for_all or must_count_as_fix(survey, at, folders, backups)) {
+    if is_neglected(survey, at)
+        and (suggests_all or must_count_as_fix(survey, at, folders, backups)) {
       covers(result, at)
     }
   }
 
   // What's ruled out as a fix gets advice only on request.
   claim every it in result {
-    for_all or not must_not_count_as_fix(survey, it.at, folders, backups)
+    suggests_all or not must_not_count_as_fix(survey, it.at, folders, backups)
   }
 
   var taken = names_in_use(survey.fragments), found = List<Advice>()
@@ -114,18 +117,18 @@ pub fn suggest(
 
     invariant has_no_repeats(found)
     invariant every it in found {
-      for_all or not must_not_count_as_fix(survey, it.at, folders, backups)
+      suggests_all or not must_not_count_as_fix(survey, it.at, folders, backups)
     }
 
     invariant every done in 0..at {
       if is_neglected(survey, done)
-          and (for_all or must_count_as_fix(survey, done, folders, backups)) {
+          and (suggests_all or must_count_as_fix(survey, done, folders, backups)) {
         covers(found, done)
       }
     }
 
     if survey.unmet_keys(at).is_empty() { continue }
-    if not for_all and not counts_as_fix(survey, at, folders, backups) { continue }
+    if not suggests_all and not counts_as_fix(survey, at, folders, backups) { continue }
 
     remedy = remedy_for(survey, at, taken)
     if remedy is :rename(it) { taken.add(it.name) }  // So no two suggestions collide.

@@ -4,12 +4,12 @@ import ./helpers { entry, file, linked, survey_of }
 
 fn advice_on(
   take fragments: List<Fragment>,
-  for_all: Bool = false,
+  suggests_all: Bool = false,
   layers: Size = 3,
 ) -> List<Text> {
   it = survey_of(fragments)
   folders = List.filled_by(layers, layer => Folder { path: "{layer}".bytes })
-  suggest(it, folders, backup.find_all(it), for_all).map(advice => match advice.remedy {
+  suggest(it, folders, backup.find_all(it), suggests_all).map(advice => match advice.remedy {
     :rename(preview) => "{advice.at}: {preview.name.utf8_lossy()}"
     :is_linked(by) => "{advice.at}: is_linked({by})"
     :uncertain => "{advice.at}: uncertain"
@@ -29,7 +29,7 @@ test "each kind of neglected fix gets a name" {
 test "what loads from the first folder gets a name only on request, or if there's no other" {
   fragments = [file(0, "100-a.conf", "x=2"), file(0, "20-b.conf", "x=1")]
   expect advice_on(fragments) == []
-  expect advice_on(fragments, for_all: true) == ["0: 21-a.conf"]
+  expect advice_on(fragments, suggests_all: true) == ["0: 21-a.conf"]
   expect advice_on(fragments, layers: 1) == ["0: 21-a.conf"]
   expect advice_on([file(0, "a.txt", "x=1")]) == ["0: a.conf"]
 }
@@ -45,7 +45,7 @@ test "the name gets past every rival, and no further" {
 }
 
 test "a fragment whose values are final anyway needs no name" {
-  expect advice_on([file(1, "a.txt", "x=1"), file(0, "b.conf", "x=1")], for_all: true) == []
+  expect advice_on([file(1, "a.txt", "x=1"), file(0, "b.conf", "x=1")], suggests_all: true) == []
 }
 
 test "defaults, backups and prose get a name only on request" {
@@ -57,17 +57,17 @@ test "defaults, backups and prose get a name only on request" {
   )
   fragments: List<Fragment> = [loser, file(1, "50-a.conf", "x=2")]
   expect advice_on(fragments) == []
-  expect advice_on(fragments, for_all: true).size == 1
+  expect advice_on(fragments, suggests_all: true).size == 1
 }
 
 test "what a higher folder overrides or disables gets a name only on request" {
   overridden: List<Fragment> = [file(1, "50-a.conf", "x=2"), file(2, "60-b.conf", "x=1")]
   expect advice_on(overridden) == []
-  expect advice_on(overridden, for_all: true) == ["0: 61-a.conf"]
+  expect advice_on(overridden, suggests_all: true) == ["0: 61-a.conf"]
 
   disabled: List<Fragment> = [file(1, "50-a.conf", "x=2"), entry(2, "50-a.conf", :null_link)]
   expect advice_on(disabled) == []
-  expect advice_on(disabled, for_all: true) == ["0: 50-a-2.conf"]
+  expect advice_on(disabled, suggests_all: true) == ["0: 50-a-2.conf"]
 }
 
 test "a fix that also loses to its own folder or a lower one gets a name" {
@@ -82,7 +82,7 @@ test "a fix that also loses to its own folder or a lower one gets a name" {
 test "a file that was switched off gets a name only on request" {
   name = each("a.conf.disabled", "a.conf.off", "a.conf.off2", "a.conf.off007", ".a.off")
   expect advice_on([file(1, name, "x=1")]) == []
-  expect advice_on([file(1, name, "x=1")], for_all: true) == ["0: a.conf"]
+  expect advice_on([file(1, name, "x=1")], suggests_all: true) == ["0: a.conf"]
 }
 
 test "a name that only resembles a switched-off one is still taken for a fix" {
@@ -98,7 +98,7 @@ test "a backup with a wrong ending isn't brought back to life" {
 test "a firmware image isn't offered as a fix" {
   image: List<u8> = [0x9c, 0x07, '=', 0xe1, 0, 0x41, '\n', 0xfe]
   expect advice_on([file(1, "firmware.bin", image)]) == []
-  expect advice_on([file(1, "firmware.bin", image)], for_all: true) == ["0: firmware.conf"]
+  expect advice_on([file(1, "firmware.bin", image)], suggests_all: true) == ["0: firmware.conf"]
 }
 
 test "two fixes never get the same name" {

@@ -26,18 +26,19 @@ data Options {
   endings: List<Ending>,     // an ending that the loader accepts, in place of .conf
   dotfiles: Bool,            // the loader accepts names that start with a dot
   keys: List<KeyText>,       // show only this setting, and those that start with it and a dot
-  all: Bool,                 // also suggest renames for what doesn't look like a fix
+  suggests_all: Bool,        // also suggest renames for what doesn't look like a fix
   plan: Bool,                // give one list of commands that puts all the fixes in order
   fixes: List<cli.File>,     // plan to make this file load, and outrank the rest of its folder
   retirees: List<cli.File>,  // plan to switch this entry off first, by adding .off to its name
 }
-  where not all or (not plan and fixes.is_empty() and retirees.is_empty()),
+  where not suggests_all or (not plan and fixes.is_empty() and retirees.is_empty()),
     "--all can't be given with a plan"
 
 Options is cli.Cli {
   folders as "FOLDER",
   endings as "-e --ending TEXT",
   keys as "--key KEY",
+  suggests_all as "--all",
   fixes as "--fix PATH",
   retirees as "--retire PATH"
 }
@@ -161,7 +162,7 @@ fn main() -> u8 {
 
     Report.with_plan(found.folders, present, made)
   } else {
-    Report(found.folders, present, options.all)
+    Report(found.folders, present, options.suggests_all)
   }
 
   chosen = options.choice()
