@@ -24,7 +24,7 @@ pub type Report {
   }
   // A broken link that the loader would open has a warning.
   claim every at, _ in @survey.fragments {
-    if warnings.is_dead_end(@survey, at) { @warnings.has(:broken_link(at)) }
+    if warnings.needs_broken_link_warning(@survey, at) { @warnings.has(:broken_link(at)) }
   }
   // So has a fragment whose settings are hidden by a namesake that sets nothing.
   claim every at, _ in @survey.fragments { warnings.tells_hiding(@warnings, @survey, at) }

@@ -21,7 +21,7 @@ pub spec fn text_matters(survey: Survey, proposal: Proposal, at: Size) -> Bool {
 }
 
 // It's a broken link with an accepted name and no namesake in a higher folder.
-pub spec fn is_dead_end(survey: Survey, at: Size) -> Bool {
+pub spec fn needs_broken_link_warning(survey: Survey, at: Size) -> Bool {
   at < survey.fragments.size
     and survey.fragments[at].kind is :broken_link
     and loader.opens(survey.rules, survey.fragments, survey.fragments[at])
@@ -62,7 +62,7 @@ pub spec fn is_founded(survey: Survey, proposal: Proposal, warning: Warning) -> 
     :misleading_numbers(earlier, later) => survey.order.has(earlier) and survey.order.has(later)
     :bad_lines(at) | :cut_at_nul(at) | :cr_in_line(at, _) | :repeated_key(at, _) =>
       text_matters(survey, proposal, at) and is_true_of_text(survey, at, warning)
-    :broken_link(at) => is_dead_end(survey, at)
+    :broken_link(at) => needs_broken_link_warning(survey, at)
     :hidden_by_nothing(at, by) => is_hidden_by_nothing(survey, at, by)
   }
 }
@@ -81,9 +81,14 @@ fn is_greater(a: [u8], b: [u8]) -> Bool {
   (left.size, left) > (right.size, right)
 }
 
+fn has_greater_number(it: Fragment, next: Fragment) -> Bool {
+  next_number = fragment.leading_digits(next.name)
+  not next_number.is_empty() and is_greater(fragment.leading_digits(it.name), next_number)
+}
+
 // What couldn't be read isn't taken for empty.
-fn sets_nothing(it: Fragment) -> Bool {
-  it.document.settings.is_empty() and it.kind is not :unreadable(_)
+fn may_have_settings(it: Fragment) -> Bool {
+  not it.document.settings.is_empty() or it.kind is :unreadable(_)
 }
 
 fn about_text(survey: Survey, at: Size) -> List<Warning> {
@@ -97,6 +102,62 @@ fn about_text(survey: Survey, at: Size) -> List<Warning> {
   if document.is_cut_at_nul { found.push(:cut_at_nul(at)) }
   if document.cr_line is some(line) { found.push(:cr_in_line(at, line)) }
   for repeat in document.repeats { found.push(:repeated_key(at, repeat)) }
+  found
+}
+
+spec fn tells_of_loaded(warnings: [Warning], survey: Survey, at: Size, backups: Set<Size>) -> Bool {
+  at < survey.fragments.size
+    and (if backups.has(at) { warnings.has(:loaded_backup(at)) })
+    and tells_trouble(warnings, at, survey.fragments[at].document)
+}
+
+// Returns the warnings about the fragment that has this index in the load order.
+fn about_loaded(survey: Survey, index: Size, backups: Set<Size>) -> List<Warning> {
+  proved require index < survey.order.size
+  claim tells_of_loaded(result, survey, survey.order[index], backups)
+
+  at = survey.order[index]
+  var found = List<Warning>()
+  if backups.has(at) { found.push(:loaded_backup(at)) }
+  if survey.order.get(index + 1) is some(next)
+      and has_greater_number(survey.fragments[at], survey.fragments[next]) {
+    found.push(:misleading_numbers(at, next))
+  }
+
+  found.append(about_text(survey, at))
+  found
+}
+
+spec fn tells_of_skipped(
+  warnings: [Warning],
+  survey: Survey,
+  at: Size,
+  would_then_load: Bool,
+) -> Bool {
+  at < survey.fragments.size
+    and tells_hiding(warnings, survey, at)
+    and (if would_then_load { tells_trouble(warnings, at, survey.fragments[at].document) })
+    and if needs_broken_link_warning(survey, at) { warnings.has(:broken_link(at)) }
+}
+
+// A skipped fragment's text only matters if it would load, once the report was followed.
+fn about_skipped(survey: Survey, at: Size, would_then_load: Bool) -> List<Warning> {
+  proved require at < survey.fragments.size
+  claim tells_of_skipped(result, survey, at, would_then_load)
+
+  it = survey.fragments[at]
+  var found = List<Warning>()
+  if survey.verdicts[at] is :hidden(by)
+      and may_have_settings(it)
+      and not may_have_settings(survey.fragments[by]) {
+    found.push(:hidden_by_nothing(at, by))
+  }
+
+  if would_then_load { found.append(about_text(survey, at)) }
+  if it.kind is :broken_link and survey.verdicts[at] is :not_loadable {
+    found.push(:broken_link(at))
+  }
+
   found
 }
 
@@ -115,59 +176,28 @@ pub fn find_all(survey: Survey, backups: Set<Size>, proposal: Proposal) -> List<
 
   // Nor is a broken link that the loader would open.
   claim every at, _ in survey.fragments {
-    if is_dead_end(survey, at) { result.has(:broken_link(at)) }
+    if needs_broken_link_warning(survey, at) { result.has(:broken_link(at)) }
   }
 
   // Nor is a namesake that hides settings and has none of its own.
   claim every at, _ in survey.fragments { tells_hiding(result, survey, at) }
 
   var found = List<Warning>()
-  for index, at in survey.order {
-    invariant every warning in found { is_founded(survey, proposal, warning) }
-    invariant every done in survey.order[..index] {
-      tells_trouble(found, done, survey.fragments[done].document)
-        and if backups.has(done) { found.has(:loaded_backup(done)) }
-    }
+  for index, _ in survey.order {
+    invariant every at in survey.order[..index] { tells_of_loaded(found, survey, at, backups) }
 
-    it = survey.fragments[at]
-    if backups.has(at) { found.push(:loaded_backup(at)) }
-    if survey.order.get(index + 1) is some(next) {
-      next_number = fragment.leading_digits(survey.fragments[next].name)
-      if not next_number.is_empty() and is_greater(fragment.leading_digits(it.name), next_number) {
-        found.push(:misleading_numbers(at, next))
-      }
-    }
-
-    found.append(about_text(survey, at))
+    found.append(about_loaded(survey, index, backups))
   }
 
   to_load = proposal.to_load()
   skipped = survey.skipped()
   for index, at in skipped {
-    invariant every warning in found { is_founded(survey, proposal, warning) }
-    invariant every done in survey.order {
-      tells_trouble(found, done, survey.fragments[done].document)
-        and if backups.has(done) { found.has(:loaded_backup(done)) }
-    }
-
+    invariant every done in survey.order { tells_of_loaded(found, survey, done, backups) }
     invariant every done in skipped[..index] {
-      (if to_load.has(done) { tells_trouble(found, done, survey.fragments[done].document) })
-        and if is_dead_end(survey, done) { found.has(:broken_link(done)) }
+      tells_of_skipped(found, survey, done, to_load.has(done))
     }
 
-    invariant every done in skipped[..index] { tells_hiding(found, survey, done) }
-
-    it = survey.fragments[at]
-    if survey.verdicts[at] is :hidden(by)
-        and sets_nothing(survey.fragments[by])
-        and not sets_nothing(it) {
-      found.push(:hidden_by_nothing(at, by))
-    }
-
-    if to_load.has(at) { found.append(about_text(survey, at)) }
-    if it.kind is :broken_link and survey.verdicts[at] is :not_loadable {
-      found.push(:broken_link(at))
-    }
+    found.append(about_skipped(survey, at, to_load.has(at)))
   }
 
   found
