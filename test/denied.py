@@ -5,6 +5,10 @@ import shutil
 import subprocess
 import sys
 from contextlib import contextmanager
+from functools import partial
+
+from support import program
+from support.disk import write
 
 # Root ignores permissions through these two capabilities. A command that's run without them is
 # refused just as an ordinary user's is.
@@ -12,16 +16,9 @@ OVERRIDES = "-dac_override,-dac_read_search"
 IS_ROOT = os.geteuid() == 0
 AS_ORDINARY = ["setpriv", f"--bounding-set={OVERRIDES}", f"--inh-caps={OVERRIDES}"] * IS_ROOT
 DENIED = "unreadable (access is denied)"
+FOLDERS = ["ship/factory", "ship/vessel"]
 
-
-def run(*command):
-    return subprocess.run([*AS_ORDINARY, *command], capture_output=True, text=True)
-
-
-def write(path, text):
-    os.makedirs(os.path.dirname(path), exist_ok=True)
-    with open(path, "w") as file:
-        file.write(text)
+run = partial(program.run, under=AS_ORDINARY)
 
 
 @contextmanager
@@ -34,14 +31,13 @@ def mode(path, bits):
         os.chmod(path, before)
 
 
-def survey(*folders):
-    """Returns the result, and the report's lines without their padding."""
-    result = run(os.environ["PROGRAM"], *(folders or ["ship/factory", "ship/vessel"]))
-    return result, [" ".join(line.split()) for line in result.stdout.splitlines()]
+def unpadded_lines(result):
+    return [" ".join(line.split()) for line in result.stdout.splitlines()]
 
 
 def expect_uncertain(*expected):
-    result, lines = survey()
+    result = run(*FOLDERS)
+    lines = unpadded_lines(result)
     assert result.returncode == 2, result
     assert result.stderr == "fragments: a fragment couldn't be read\n", result
     assert "Final settings (UNCERTAIN, since a fragment couldn't be read)" in lines, result
@@ -49,21 +45,26 @@ def expect_uncertain(*expected):
 
 
 def expect_certain(*expected):
-    result, lines = survey()
+    result = run(*FOLDERS)
+    lines = unpadded_lines(result)
     assert (result.returncode, result.stderr) == (1, ""), result
     assert all(line in lines for line in ["Final settings", *expected]), result
 
 
 def expect_no_report(folder):
-    result, lines = survey("ship/factory", folder)
-    assert (result.returncode, lines) == (2, []), result
+    result = run("ship/factory", folder)
+    assert (result.returncode, result.stdout) == (2, ""), result
     assert result.stderr == f'fragments: "{folder}": access is denied\n', result
 
 
 def expect_no_plan(path, *options):
-    result, lines = survey(*options, "ship/factory", "ship/vessel")
-    assert (result.returncode, lines) == (2, []), result
+    result = run(*options, *FOLDERS)
+    assert (result.returncode, result.stdout) == (2, ""), result
     assert path in result.stderr and "access is denied" in result.stderr, result
+
+
+def succeeds(*command):
+    return subprocess.run([*AS_ORDINARY, *command], capture_output=True).returncode == 0
 
 
 def can_be_denied():
@@ -71,7 +72,7 @@ def can_be_denied():
         return False
     write("probe/file", "")
     with mode("probe/file", 0):
-        return run("true").returncode == 0 and run("cat", "probe/file").returncode != 0
+        return succeeds("true") and not succeeds("cat", "probe/file")
 
 
 if not can_be_denied():
@@ -140,7 +141,8 @@ os.chdir("home/factory/site.conf/locked/inner")
 ways = {"home": "../../..", "home/factory/site.conf/locked": f"{top}/home/factory"}
 for denied, factory in ways.items():
     with mode(f"{top}/{denied}", 0):
-        result, lines = survey("--retire", f"{factory}/site.conf", factory, ".")
-        assert (result.returncode, lines) == (2, []) and "goes through it" in result.stderr, result
-        result, lines = survey("--retire", f"{factory}/other.conf", factory, ".")
+        result = run("--retire", f"{factory}/site.conf", factory, ".")
+        assert (result.returncode, result.stdout) == (2, ""), result
+        assert "goes through it" in result.stderr, result
+        result = run("--retire", f"{factory}/other.conf", factory, ".")
         assert result.returncode == 1 and "other.conf.off" in result.stdout, result

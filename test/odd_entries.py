@@ -7,16 +7,10 @@ import re
 import shutil
 import subprocess
 
+from support.disk import describe, write
+from support.program import run, survey
 
-def write(path, text):
-    with open(path, "w") as file:
-        file.write(text)
-
-
-def survey(*arguments):
-    run = subprocess.run([os.environ["PROGRAM"], *arguments], capture_output=True, text=True)
-    assert run.returncode in (0, 1) and not run.stderr, (run.returncode, run.stderr)
-    return run.stdout
+TOP = os.getcwd()
 
 
 def check_names():
@@ -32,14 +26,14 @@ def check_names():
         write(b"files/" + name, f"key{number} = 1\n")
         os.symlink(b"../files/" + name, b"links/" + name)
     for folder in ["files", "links"]:
-        report = survey("--ending=", "--dotfiles", folder)
+        report = survey("--ending=", "--dotfiles", folder).stdout
         assert all(f"\n  key{number} = 1  (" in report for number in range(len(names))), folder
 
     # Every name can be given to --fix, and the plan's commands then make it load.
-    report = survey(*(b"--fix=links/" + name for name in names), "links")
+    report = survey(*(b"--fix=links/" + name for name in names), "links").stdout
     commands = [line for line in report.splitlines() if line.startswith("  mv -i -- ")]
     subprocess.run(["bash", "-e"], input="\n".join(commands), text=True, check=True)
-    assert survey("links").count("  in effect\n") == len(names)
+    assert survey("links").stdout.count("  in effect\n") == len(names)
 
 
 FAR = "f" * 250
@@ -59,14 +53,6 @@ def spell(path, rng):
     return start + detour * rng.choice([0, 0, 1, room // 3, room]) + path
 
 
-def what_is(path):
-    if os.path.isfile(path):
-        return "in effect"
-    if os.path.isdir(path):
-        return "a folder, which the loader doesn't enter"
-    return "a link to /dev/null" if os.path.exists(path) else "a broken link"
-
-
 def check_chain(rng):
     """A link is what the kernel says, and a rename is suggested unless it would change that."""
     for folder in [*PLACES, "near/inner"]:
@@ -79,17 +65,17 @@ def check_chain(rng):
     for link, target in zip(chain, chain[1:]):
         os.symlink(spell(target, rng), link)
 
-    report, before = survey("vessel"), what_is("vessel/z.conf")
-    assert re.search(f"vessel/z.conf +{before}\n", report), report
+    report, before = survey("vessel").stdout, describe("vessel/z.conf")
+    assert re.search(f"vessel/z.conf +{before or 'in effect'}\n", report), report
     assert ("vessel/z.conf is a broken link," in report) == (before == "a broken link"), report
-    if before != "in effect":
+    if before:
         os.rename(*re.search(r"mv -i -- (vessel/fix.txt) (\S+)", report).groups())
-        assert what_is("vessel/z.conf") == before, report
+        assert describe("vessel/z.conf") == before, report
         return
 
     # Even once the fix is overridden, renaming it would break the link.
     write("vessel/zz.conf", "x = 2\n")
-    assert "mv -i -- vessel/fix.txt" not in survey("vessel")
+    assert "mv -i -- vessel/fix.txt" not in survey("vessel").stdout
 
 
 def check_retiring_folder(rng):
@@ -103,19 +89,19 @@ def check_retiring_folder(rng):
         os.symlink(spell(target, rng), link)
     write(chain[-1], "x = 1\n")
 
-    command = [os.environ["PROGRAM"], "--retire", "vessel/d.conf", "vessel"]
-    run = subprocess.run(command, capture_output=True, text=True)
+    result = run("--retire", "vessel/d.conf", "vessel")
     assert os.path.isfile("vessel/z.conf")
     os.rename("vessel/d.conf", "vessel/d.conf.off")
     if os.path.isfile("vessel/z.conf"):
-        assert run.returncode == 1 and "mv -i -- vessel/d.conf vessel/d.conf.off" in run.stdout, run
+        assert result.returncode == 1, result
+        assert "mv -i -- vessel/d.conf vessel/d.conf.off" in result.stdout, result
     else:
-        assert run.returncode == 2 and "goes through it" in run.stderr, run
+        assert result.returncode == 2 and "goes through it" in result.stderr, result
 
 
 def check_retiring_from_anywhere():
     """A folder is retired just if no surveyed one is in it, wherever the survey is run from."""
-    ship = f"{top}/ship"
+    ship = f"{TOP}/ship"
     site, sub = f"{ship}/factory/site.conf", f"{ship}/factory/site.conf/sub.conf"
     places = [ship, f"{ship}/factory", site, sub, f"{sub}/deep", f"{site}2.conf", f"{ship}/spare"]
     for place in places:
@@ -131,14 +117,14 @@ def check_retiring_from_anywhere():
         os.chdir(start)
         parent, name = os.path.split(retiree)
         path = os.path.join(spelled(parent), name)
-        command = [os.environ["PROGRAM"], "--retire", path, spelled(folder), spelled(parent)]
-        run = subprocess.run(command, capture_output=True, text=True)
+        result = run("--retire", path, spelled(folder), spelled(parent))
         if f"{folder}/".startswith(f"{retiree}/"):
-            assert (run.returncode, run.stdout) == (2, ""), (start, run)
-            assert f"/{name}: " in run.stderr and "goes through it" in run.stderr, (start, run)
+            assert (result.returncode, result.stdout) == (2, ""), (start, result)
+            assert f"/{name}: " in result.stderr, (start, result)
+            assert "goes through it" in result.stderr, (start, result)
         else:
-            assert run.returncode == 1 and f"/{name}.off\n" in run.stdout, (start, run)
-    os.chdir(top)
+            assert result.returncode == 1 and f"/{name}.off\n" in result.stdout, (start, result)
+    os.chdir(TOP)
 
 
 def check_too_deep():
@@ -147,26 +133,25 @@ def check_too_deep():
     write("vessel/fix.txt", "x = 1\n")
     down = "/".join([FAR] * 12)
     os.symlink(f"../{down}/hop", "vessel/z.conf")
-    for target in [f"{down}/hop", f"{top}/vessel/fix.conf"]:
+    for target in [f"{down}/hop", f"{TOP}/vessel/fix.conf"]:
         os.makedirs(down)
         os.chdir(down)
         os.symlink(target, "hop")
-    os.chdir(top)
-    run = subprocess.run([os.environ["PROGRAM"], "vessel"], capture_output=True, text=True)
+    os.chdir(TOP)
+    result = run("vessel")
     shutil.rmtree(FAR)
-    assert run.returncode == 2 and "mv -i" not in run.stdout, run
-    assert "vessel/z.conf   unreadable (" in run.stdout, run
+    assert result.returncode == 2 and "mv -i" not in result.stdout, result
+    assert "vessel/z.conf   unreadable (" in result.stdout, result
 
 
-top = os.getcwd()
 check_names()
 check_too_deep()
 check_retiring_from_anywhere()
 runs = [(check_chain, seed) for seed in range(500)]
 runs += [(check_retiring_folder, seed) for seed in range(200)]
 for check, seed in runs:
-    os.mkdir(f"{top}/{check.__name__}-{seed}")
-    os.chdir(f"{top}/{check.__name__}-{seed}")
+    os.mkdir(f"{TOP}/{check.__name__}-{seed}")
+    os.chdir(f"{TOP}/{check.__name__}-{seed}")
     try:
         check(random.Random(seed))
     except Exception:

@@ -11,6 +11,9 @@ import shutil
 import subprocess
 from collections import Counter, namedtuple
 
+from support import program
+from support.disk import describe
+
 FOLDERS = [b"factory", b"vessel", b"temporary"]
 NAMES = [
     b"9-a.conf", b"20-a.conf", b"20-a-b.conf", b"21-a.conf", b"100-a.conf", b"99-z.conf",
@@ -137,15 +140,6 @@ def settings_in(path):
 
 def has_settings(path):
     return os.path.isfile(path) and bool(settings_in(path))
-
-
-def describe(path):
-    """Returns what an entry is, or None for a file."""
-    if os.path.isfile(path):
-        return None
-    if os.path.isdir(path):
-        return "a folder, which the loader doesn't enter"
-    return "a link to /dev/null" if os.path.exists(path) else "a broken link"
 
 
 def names_followed(path):
@@ -289,9 +283,7 @@ def with_repeats(rng):
 
 def survey(arguments):
     """Returns the exit code, and the lines under the first word of each title."""
-    command = [os.environ["PROGRAM"], *arguments]
-    run = subprocess.run(command, capture_output=True, text=True)
-    assert run.returncode in (0, 1) and not run.stderr, run
+    run = program.survey(*arguments)
     seen.update(phrase for phrase in PHRASES if phrase in run.stdout)
     parts = [part.splitlines() for part in run.stdout.split("\n\n")]
     return run.returncode, {
@@ -558,8 +550,7 @@ def check_plan(rules, rng):
     except Refused as refusal:
         path, reason = refusal.args
         for keys in [], ["--key", key_rng.choice(KEYS)]:
-            command = [os.environ["PROGRAM"], *keys, *arguments]
-            run = subprocess.run(command, capture_output=True, text=True)
+            run = program.run(*keys, *arguments)
             assert (run.returncode, run.stdout) == (2, ""), run
             named, said = re.fullmatch(f"fragments: {WORD}: (.*)\n", run.stderr).groups()
             assert unquote(named) in (path, spelling + path) and reason in said, run
