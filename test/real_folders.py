@@ -7,23 +7,15 @@ import itertools
 import os
 import random
 import re
-import shutil
 import subprocess
 from collections import Counter, namedtuple
 
 from support import program
 from support.disk import describe
+from support.random_folders import (
+    FOLDERS, document_in, link_to_folders, make_folders, pick_paths, with_repeats)
+from support.reports import WORD, advised_path, cells, quote, sections, unquote, with_notes
 
-FOLDERS = [b"factory", b"vessel", b"temporary"]
-NAMES = [
-    b"9-a.conf", b"20-a.conf", b"20-a-b.conf", b"21-a.conf", b"100-a.conf", b"99-z.conf",
-    b"Z.conf", b"zz.conf", b"\xff'.conf", "\u00e9.conf".encode(), b"20-a.old.conf",
-    b"20-a.conf.txt", b"21-a.CONF", b"30-c", b"30-c.conf", b".30-c.conf", b"$x \n.txt",
-    b"20-a.cfg", b"21-a.conf~", b"20-a.conf.off", b"21-a.conf.off2", b"30-c.disabled",
-    b"100-b.old.conf", b"20-a.log", b"20-a.log.txt",
-]
-VALUES = ["0", "1", "2", "a = b # c", '"1"', "", "1\rx = 2"]
-BAD_LINES = ["x 9", "= 9", "[t", "[t] x = 9", "[t] # in [m]", "[t] x = [9]", "[t[0]", "[t]]"]
 KEYS = ["x", "y", "X", "s", "s.x", "s.s", "s.", "S", "s.x.y", "gyro"]  # These are given to --key.
 
 Rules = namedtuple("Rules", "options endings loads_dotfiles")
@@ -38,13 +30,6 @@ OTHER_RULES = [
     Rules(["--ending=", "--dotfiles"], [b""], True),
 ]
 
-# What a file was written to say. `settings` has each key's line, and its value as it's shown.
-# `assignments` has the line, the key and the value of every setting, even one that's replaced.
-Document = namedtuple("Document", "settings bad_lines is_cut_at_nul cr_lines assignments")
-documents = {}  # These are kept by inode, so they follow links and renames.
-
-WORD = r"(\$'(?:[^'\\]|\\.)*'|'[^']*'|[^\s']+)"
-
 # The random folders have to keep reaching each of these.
 PHRASES = [
     "hidden by", "disabled by", "it's also", "partly overridden", "overrides", "this also lets",
@@ -58,80 +43,8 @@ REFUSALS = [
 ]
 
 
-def unquote(word):
-    if word.startswith("$'"):
-        return word[2:-1].encode().decode("unicode_escape").encode("latin-1")
-    return word.strip("'").encode()
-
-
-def quote(path):
-    if re.fullmatch(rb"[\w./-]+", path):
-        return path.decode()
-    if re.fullmatch(rb"[ -&(-~]*", path):
-        return f"'{path.decode()}'"
-    return "$'" + "".join(chr(byte) if 32 <= byte < 127 else f"\\x{byte:02x}"
-                          for byte in path.replace(b"'", b"\\'")) + "'"
-
-
-def show(value):
-    return value if value and value.isprintable() else quote(value.encode())
-
-
-def write_fragment(path, rng):
-    """Writes random text, and notes what it means, so that the plain loader needs no parser."""
-    def spaced(*words):
-        return "".join(rng.choice(["", "", " ", "\t "] * 8 + ["\r"]) + word for word in [*words, ""])
-
-    lines, settings, bad_lines, assignments, prefix = [], {}, [], [], ""
-    for number in range(1, rng.randrange(7)):
-        roll = rng.random()
-        if roll < 0.65:
-            key, value = rng.choice(["x", "y", "z", "X", "s.x"]), rng.choice(VALUES)
-            lines.append(spaced(key, "=", value))
-            settings[prefix + key] = (show(value), number)
-            assignments.append((number, prefix + key, show(value)))
-        elif roll < 0.75:
-            section = rng.choice(["s", "s", ""])
-            lines.append(spaced("[", section, "]"))
-            prefix = section and section + "."
-        elif roll < 0.9:
-            lines.append(spaced(rng.choice(["", "# x = 9", ";y=9", "#[t]", "#\rx = 9"])))
-        else:
-            lines.append(spaced(rng.choice(BAD_LINES)))
-            bad_lines.append(number)
-
-    newline, is_cut_at_nul = rng.choice(["\n", "\r\n"]), rng.random() < 0.05
-    text = rng.choice(["", "", "\ufeff"]) + newline.join(lines) + rng.choice(["", newline])
-    contents = text.encode() + (b"\0\nx = 9\ry\n" if is_cut_at_nul else b"")
-    with open(path, "wb") as file:
-        file.write(contents.ljust(rng.choice([0] * 50 + [1_000_000, 1_000_001])))
-    cr_lines = [number for number, line in enumerate(lines, 1) if "\r" in line.strip()]
-    documents[os.stat(path).st_ino] = Document(
-        settings, bad_lines, is_cut_at_nul, cr_lines, assignments)
-
-
-def make_folders(rng):
-    for folder in FOLDERS:
-        shutil.rmtree(folder, ignore_errors=True)
-        os.mkdir(folder)
-        for name in rng.sample(NAMES, rng.randrange(7)):
-            path, roll = folder + b"/" + name, rng.random()
-            if roll < 0.08:
-                os.symlink(b"/dev/null", path)
-            elif roll < 0.25:
-                os.symlink(b"../" + rng.choice(FOLDERS) + b"/" + rng.choice(NAMES), path)
-            elif roll < 0.28:
-                os.mkdir(path)
-            else:
-                write_fragment(path, rng)
-
-
 def layer_of(path):
     return FOLDERS.index(os.path.dirname(path))
-
-
-def document_in(path):
-    return documents[os.stat(path).st_ino]
 
 
 def settings_in(path):
@@ -271,25 +184,11 @@ class Loader:
         return layer_of(path) > 0 and not self.reasons[path].startswith("disabled by")
 
 
-def with_repeats(rng):
-    """Returns the folders with some given early as well, which should make no difference."""
-    folders = list(FOLDERS)
-    for _ in range(rng.randrange(1, 4)):
-        folder = rng.choice(FOLDERS)
-        spelling = rng.choice([folder, b"./" + folder + b"/", b"link-to-" + folder])
-        folders.insert(rng.randint(0, folders.index(folder)), spelling)
-    return folders
-
-
 def survey(arguments):
-    """Returns the exit code, and the lines under the first word of each title."""
+    """Returns the exit code, and the sections of the report."""
     run = program.survey(*arguments)
     seen.update(phrase for phrase in PHRASES if phrase in run.stdout)
-    parts = [part.splitlines() for part in run.stdout.split("\n\n")]
-    return run.returncode, {
-        title.split()[0].strip(","): [line[2:] for line in lines if line != "  (none)"]
-        for title, *lines in parts
-    }
+    return run.returncode, sections(run.stdout)
 
 
 def expect_equal(got, expected):
@@ -327,21 +226,6 @@ def check_rename(command, notes, before):
     return name
 
 
-def with_notes(lines):
-    """Pairs each line that isn't indented with the indented ones below it."""
-    groups = []
-    for line in lines:
-        if line.startswith(" "):
-            groups[-1][1].append(line.strip())
-        else:
-            groups.append((line, []))
-    return groups
-
-
-def advised_path(line):
-    return unquote(re.match(f"(?:mv -i -- )?{WORD}", line)[1])
-
-
 def check_advice(lines, loader, for_all):
     """Returns whether there was any."""
     neglected = list(filter(loader.unmet, loader.paths))
@@ -365,10 +249,6 @@ def check_advice(lines, loader, for_all):
     assert len(set(names)) == len(names), names
     seen["renames"] += len(names)
     return bool(advice)
-
-
-def cells(pattern, lines):
-    return [re.fullmatch(pattern, line).groups() for line in lines]
 
 
 def check_present(report, loader):
@@ -529,12 +409,6 @@ class Planner:
         return sorted(key for key, value in self.values[path].items() if finals[key] != value)
 
 
-def pick_paths(rng, present, suitable):
-    """Picks up to three paths, and now and then one that may be refused."""
-    paths = rng.sample(suitable, min(len(suitable), rng.randrange(4)))
-    return paths + [rng.choice([*present, b"vessel/gone.conf"])] * (rng.random() < 0.1)
-
-
 def check_plan(rules, rng):
     before = Loader(rules)
     fixes = pick_paths(rng, before.paths, list(filter(os.path.isfile, before.paths)))
@@ -578,9 +452,7 @@ def check_plan(rules, rng):
     seen["commands"] += len(plan.commands)
 
 
-for folder in FOLDERS:
-    os.symlink(folder, b"link-to-" + folder)
-
+link_to_folders()
 seen, refusals = Counter(), Counter()
 for seed in range(400):
     rng, key_rng = random.Random(seed), random.Random(f"keys {seed}")
