@@ -7,7 +7,7 @@ import os
 import random
 import re
 import subprocess
-from collections import Counter
+from collections import Counter, namedtuple
 
 from support import program
 from support.plain_loader import Loader, Rules, change_lines, names_followed
@@ -41,10 +41,28 @@ REFUSALS = [
 ]
 
 
-def survey(arguments):
+class Tally:
+    """Counts what the trials have reached, so that they can't pass by trying too little."""
+
+    def __init__(self):
+        self.seen, self.refusals = Counter(), Counter()
+
+    def expect_enough(self):
+        seen, refusals = self.seen, self.refusals
+        assert seen["renames"] > 2000 and all(seen[phrase] >= 10 for phrase in PHRASES), seen
+        assert seen["commands"] > 2000, seen
+        assert all(refusals[reason] >= 10 for reason in REFUSALS), refusals
+        assert seen["exit 0 with keys"] >= 10 and seen["exit 1 with keys"] >= 10, seen
+
+
+# What the checks of one set of folders share. Keys are drawn by `key_rng`, and the rest by `rng`.
+Trial = namedtuple("Trial", "rng key_rng tally")
+
+
+def survey(trial, arguments):
     """Returns the exit code, and the sections of the report."""
     run = program.survey(*arguments)
-    seen.update(phrase for phrase in PHRASES if phrase in run.stdout)
+    trial.tally.seen.update(phrase for phrase in PHRASES if phrase in run.stdout)
     return run.returncode, sections(run.stdout)
 
 
@@ -73,7 +91,7 @@ def check_rename(command, notes, before):
     return name
 
 
-def check_advice(lines, loader, suggests_all):
+def check_advice(trial, lines, loader, suggests_all):
     """Returns whether there was any."""
     neglected = list(filter(loader.unmet, loader.paths))
     expected = [path for path in neglected if suggests_all or loader.counts_as_fix(path)]
@@ -94,7 +112,7 @@ def check_advice(lines, loader, suggests_all):
             link = re.fullmatch(f"{WORD} {refusal}: the link {WORD} depends on its name", line)[2]
             assert path in names_followed(unquote(link)) and not notes, line
     assert len(set(names)) == len(names), names
-    seen["renames"] += len(names)
+    trial.tally.seen["renames"] += len(names)
     return bool(advice)
 
 
@@ -107,10 +125,10 @@ def check_present(report, loader):
     expect_equal(report["Final"], list(loader.final_lines()))
 
 
-def check_keys(arguments, whole, loader):
+def check_keys(trial, arguments, whole, loader):
     """Surveys again with --key, and expects the whole report less what the keys leave out."""
-    keys = key_rng.choices(KEYS, k=key_rng.randrange(1, 4))
-    exit_code, report = survey([f"--key={key}" for key in keys] + arguments)
+    keys = trial.key_rng.choices(KEYS, k=trial.key_rng.randrange(1, 4))
+    exit_code, report = survey(trial, [f"--key={key}" for key in keys] + arguments)
 
     def is_chosen(setting):
         return any(setting == key or setting.startswith(key + ".") for key in keys)
@@ -134,24 +152,34 @@ def check_keys(arguments, whole, loader):
         needs_attention = advice
     expect_equal(report, expected)
     expect_equal(exit_code, 1 if needs_attention or whole["Warnings"] else 0)
-    seen[f"exit {exit_code} with keys"] += 1
+    trial.tally.seen[f"exit {exit_code} with keys"] += 1
 
 
-def check(rules, suggests_all, folders=FOLDERS):
+def check_suggestions(trial, rules, suggests_all, folders=FOLDERS):
     loader = Loader(rules)
     arguments = rules.options + ["--all"] * suggests_all + folders
-    exit_code, report = survey(arguments)
-    check_keys(arguments, report, loader)
+    exit_code, report = survey(trial, arguments)
+    check_keys(trial, arguments, report, loader)
     check_present(report, loader)
-    has_advice = check_advice(report["Suggested"], loader, suggests_all)
+    has_advice = check_advice(trial, report["Suggested"], loader, suggests_all)
     commands = [re.match(f"mv -i -- {WORD}", line) for line in report["Suggested"]]
     renamed = [unquote(command[1]) for command in commands if command]
     expect_equal(report["Warnings"], list(loader.warning_lines(renamed)))
     expect_equal(exit_code, 1 if has_advice or report["Warnings"] else 0)
 
 
-def check_plan(rules, rng):
-    before = Loader(rules)
+def check_refusal(trial, arguments, refusal, spelling):
+    path, reason = refusal.args
+    for keys in [], ["--key", trial.key_rng.choice(KEYS)]:
+        run = program.run(*keys, *arguments)
+        assert (run.returncode, run.stdout) == (2, ""), run
+        named, said = re.fullmatch(f"fragments: {WORD}: (.*)\n", run.stderr).groups()
+        assert unquote(named) in (path, spelling + path) and reason in said, run
+    trial.tally.refusals[reason] += 1
+
+
+def check_plan(trial, rules):
+    rng, before = trial.rng, Loader(rules)
     fixes = pick_paths(rng, before.paths, list(filter(os.path.isfile, before.paths)))
     accepted = [path for path in before.paths if not before.reason_to_ignore(path, highest=path)]
     retirees = pick_paths(rng, before.paths, [path for path in accepted if path not in fixes])
@@ -163,17 +191,11 @@ def check_plan(rules, rng):
     try:
         plan = Planner(before, fixes, retirees)
     except Refused as refusal:
-        path, reason = refusal.args
-        for keys in [], ["--key", key_rng.choice(KEYS)]:
-            run = program.run(*keys, *arguments)
-            assert (run.returncode, run.stdout) == (2, ""), run
-            named, said = re.fullmatch(f"fragments: {WORD}: (.*)\n", run.stderr).groups()
-            assert unquote(named) in (path, spelling + path) and reason in said, run
-        refusals[reason] += 1
+        check_refusal(trial, arguments, refusal, spelling)
         return
 
-    exit_code, report = survey(arguments)
-    check_keys(arguments, report, before)
+    exit_code, report = survey(trial, arguments)
+    check_keys(trial, arguments, report, before)
     check_present(report, before)
     expect_equal(report["Warnings"], list(before.warning_lines(plan.moved)))
     expect_equal(report["Plan"], plan.commands)
@@ -188,26 +210,33 @@ def check_plan(rules, rng):
     expect_equal(sorted(after.order), sorted(plan.moved.values()))
     expect_equal(after.values, plan.final_values())
     expect_equal(report["What"], [*change_lines(before, after), *losses])
-    expect_equal(survey(rules.options + ["--plan"] + FOLDERS)[1]["Plan"], [])
+    expect_equal(survey(trial, rules.options + ["--plan"] + FOLDERS)[1]["Plan"], [])
     undo(plan.commands)
-    seen["commands"] += len(plan.commands)
+    trial.tally.seen["commands"] += len(plan.commands)
 
 
-link_to_folders()
-seen, refusals = Counter(), Counter()
-for seed in range(400):
-    rng, key_rng = random.Random(seed), random.Random(f"keys {seed}")
-    make_folders(rng)
-    try:
-        check(DEFAULT_RULES, suggests_all=True)
-        check(DEFAULT_RULES, suggests_all=False)
-        check(rng.choice(OTHER_RULES), suggests_all=rng.random() < 0.5)
-        check(DEFAULT_RULES, suggests_all=False, folders=with_repeats(rng))
-        for rules in [DEFAULT_RULES] * 4 + rng.sample(OTHER_RULES, 2):
-            check_plan(rules, rng)
-    except Exception:
-        print(f"The folders of seed {seed} gave a wrong report.")
-        raise
-assert seen["renames"] > 2000 and all(seen[phrase] >= 10 for phrase in PHRASES), seen
-assert seen["commands"] > 2000 and all(refusals[it] >= 10 for it in REFUSALS), (seen, refusals)
-assert seen["exit 0 with keys"] >= 10 and seen["exit 1 with keys"] >= 10, seen
+def check_folders(trial):
+    rng = trial.rng
+    check_suggestions(trial, DEFAULT_RULES, suggests_all=True)
+    check_suggestions(trial, DEFAULT_RULES, suggests_all=False)
+    check_suggestions(trial, rng.choice(OTHER_RULES), suggests_all=rng.random() < 0.5)
+    check_suggestions(trial, DEFAULT_RULES, suggests_all=False, folders=with_repeats(rng))
+    for rules in [DEFAULT_RULES] * 4 + rng.sample(OTHER_RULES, 2):
+        check_plan(trial, rules)
+
+
+def main():
+    link_to_folders()
+    tally = Tally()
+    for seed in range(400):
+        trial = Trial(random.Random(seed), random.Random(f"keys {seed}"), tally)
+        make_folders(trial.rng)
+        try:
+            check_folders(trial)
+        except Exception:
+            print(f"The folders of seed {seed} gave a wrong report.")
+            raise
+    tally.expect_enough()
+
+
+main()

@@ -139,7 +139,7 @@ class Loader:
                 yield f"{quote(path)} is a broken link, so nothing loads under that name"
 
     def counts_as_fix(self, path):
-        """Says whether a neglected fragment gets a suggestion without --all, by the written rules."""
+        """Says whether a neglected fragment gets a suggestion without --all."""
         if self.is_backup(path):
             return False
         if self.reason_to_ignore(path, highest=path):
