@@ -111,13 +111,12 @@ spec fn tells_of_loaded(warnings: [Warning], survey: Survey, at: Size, backups: 
     and tells_trouble(warnings, at, survey.fragments[at].document)
 }
 
-// Returns the warnings about the fragment that has this index in the load order.
-fn about_loaded(survey: Survey, index: Size, backups: Set<Size>) -> List<Warning> {
+// Adds the warnings about the fragment that has this index in the load order.
+fn warn_of_loaded(edit found: List<Warning>, survey: Survey, index: Size, backups: Set<Size>) {
   proved require index < survey.order.size
-  claim tells_of_loaded(result, survey, survey.order[index], backups)
+  claim tells_of_loaded(found, survey, survey.order[index], backups)
 
   at = survey.order[index]
-  var found = List<Warning>()
   if backups.has(at) { found.push(:loaded_backup(at)) }
   if survey.order.get(index + 1) is some(next)
       and has_greater_number(survey.fragments[at], survey.fragments[next]) {
@@ -125,7 +124,6 @@ fn about_loaded(survey: Survey, index: Size, backups: Set<Size>) -> List<Warning
   }
 
   found.append(about_text(survey, at))
-  found
 }
 
 spec fn tells_of_skipped(
@@ -141,12 +139,11 @@ spec fn tells_of_skipped(
 }
 
 // A skipped fragment's text only matters if it would load, once the report was followed.
-fn about_skipped(survey: Survey, at: Size, would_then_load: Bool) -> List<Warning> {
+fn warn_of_skipped(edit found: List<Warning>, survey: Survey, at: Size, would_then_load: Bool) {
   proved require at < survey.fragments.size
-  claim tells_of_skipped(result, survey, at, would_then_load)
+  claim tells_of_skipped(found, survey, at, would_then_load)
 
   it = survey.fragments[at]
-  var found = List<Warning>()
   if survey.verdicts[at] is :hidden(by)
       and may_have_settings(it)
       and not may_have_settings(survey.fragments[by]) {
@@ -157,8 +154,6 @@ fn about_skipped(survey: Survey, at: Size, would_then_load: Bool) -> List<Warnin
   if it.kind is :broken_link and survey.verdicts[at] is :not_loadable {
     found.push(:broken_link(at))
   }
-
-  found
 }
 
 pub fn find_all(survey: Survey, backups: Set<Size>, proposal: Proposal) -> List<Warning> {
@@ -186,7 +181,7 @@ pub fn find_all(survey: Survey, backups: Set<Size>, proposal: Proposal) -> List<
   for index, _ in survey.order {
     invariant every at in survey.order[..index] { tells_of_loaded(found, survey, at, backups) }
 
-    found.append(about_loaded(survey, index, backups))
+    warn_of_loaded(edit found, survey, index, backups)
   }
 
   to_load = proposal.to_load()
@@ -197,7 +192,7 @@ pub fn find_all(survey: Survey, backups: Set<Size>, proposal: Proposal) -> List<
       tells_of_skipped(found, survey, done, to_load.has(done))
     }
 
-    found.append(about_skipped(survey, at, to_load.has(at)))
+    warn_of_skipped(edit found, survey, at, to_load.has(at))
   }
 
   found
