@@ -2,7 +2,7 @@
 import unicode
 import ./advice { Advice }
 import ./choice { Choice, has_unmet_value, is_chosen }
-import ./document { Key }
+import ./document { Key, Repeat }
 import ./draft { Command }
 import ./plan { Loss, Plan }
 import ./rename { Change, Rename, is_sound }
@@ -236,9 +236,9 @@ fn warning_line(report: Report, warning: Warning) -> Text {
       "{path_at(report, at)} is only read up to a NUL byte. It may be damaged, or in UTF-16"
     :cr_in_line(at, line) =>
       "{path_at(report, at)}:{line} has a CR in the middle, which doesn't end a line"
-    :repeated_key(at, it) => "{path_at(report, at)}:{it.first.line} "
-      + "sets {show.name(it.key)} to {show.value(it.first.value)}, "
-      + "but line {it.last.line} replaces that with {show.value(it.last.value)}"
+    :repeated_key(at, Repeat { key, first, last }) =>
+      "{path_at(report, at)}:{first.line} sets {show.name(key)} to {show.value(first.value)}, "
+        + "but line {last.line} replaces that with {show.value(last.value)}"
     :broken_link(at) => "{path_at(report, at)} is a broken link, so nothing loads under that name"
     :hidden_by_nothing(at, by) =>
       "{path_at(report, at)} is hidden by {path_at(report, by)}, which sets nothing"
